@@ -1,0 +1,50 @@
+// What the server knows about one file of the encyclopedia. A map or a timeline is an article too.
+import crc
+import sha256 { Sha256 }
+
+pub const max_name_size = 1024
+
+// A file is checked in blocks of this size, and no piece that's sent crosses from one to the next.
+pub const block_size = 64 << 10
+
+// The first eight bytes of the file's SHA-256 digest.
+pub type Revision = u64
+
+pub data Article {
+  name: Text,
+  revision: Revision,
+  size: Size,
+  checksums: List<u32>,  // one for each block, so that a later change to the file is noticed
+}
+
+// A name has to be one word of a line of the protocol.
+pub fn is_name(text: Str) -> Bool {
+  1 <= text.size <= max_name_size
+    and text.char_list().all(c => not c.is_space() and not c.is_unsafe_to_print())
+}
+
+pub fn checksum(bytes: [u8]) -> u32 { crc.crc32(0, bytes) }
+
+// Describes a file as its bytes are read, so that a large one needn't fit in memory.
+pub type Scanner { hash: Sha256 = Sha256.new(), size: Size = 0, checksums: List<u32> = [] }
+
+pub fn Scanner.new() -> Scanner { Scanner {} }
+
+pub fn Scanner.add(edit self, chunk: [u8]) {
+  @hash.add(chunk)
+
+  var rest = chunk
+  while not rest.is_empty() {
+    if @size % block_size == 0 { @checksums.push(0) }
+    part = rest.first_items(block_size - @size % block_size)
+    edit sum = @checksums[@size / block_size]
+    sum = crc.crc32(sum, part)
+    @size += part.size
+    rest = rest[part.size..]
+  }
+}
+
+pub fn Scanner.finish(take self, name: Str) -> Article {
+  revision = @hash.digest().be64(0) else panic("a digest has 32 bytes")
+  Article { name, revision, size: @size, checksums: take @checksums }
+}

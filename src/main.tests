@@ -1,0 +1,75 @@
+// These tests run the real main on a simulated network, disk and clock.
+import server/scenarios {
+  close, remove_file, run_command, write_bytes, write_bytes_until, write_file,
+}
+
+with scenarios
+
+const arguments: List<Text> = ["--listen", "127.0.0.1:8090", "--lore", "lore"]
+
+fn with_server(files: [(Str, [u8])], scenario: fn()) {
+  scenarios.run(main, settings: arguments.map(word => word[..]), files: files, scenario)
+}
+
+// Sends a request on a new connection, and returns all that arrives before the server closes it.
+fn ask(request: [u8], caller: Str = "caller") -> Text {
+  reply = write_bytes_until(caller, request, 5s, _ => false)
+  expect reply.is_closed()
+  close(caller)
+  reply.bytes().utf8_lossy()
+}
+
+// Returns what the server logs as it refuses to start.
+fn refusal_to_start(files: [(Str, [u8])]) -> Text {
+  var log = ""
+  scenarios.run(main, autostart: false, files: files, () => {
+    result = run_command(arguments.join(" "))
+    expect result.exit_code == 1
+    log = result.stderr
+  })
+
+  log
+}
+
+test "an article is sent with its revision and a checksum" {
+  with_server([("lore/maps/coast", "abc")], () => {
+    expect ask("want maps/coast\r\ngo\r\n") == """
+      article maps/coast ba7816bf8f01cfea 3
+      piece maps/coast 0 3 352441c2
+      abc
+      end
+
+      """
+  })
+}
+
+test "a bad line closes the connection" {
+  with_server([("lore/a", "abc")], () => {
+    line = each("", "hello", "want", "want a b", "want \u{1b}", "go now", "x".repeat(5000))
+    expect ask("{line}\nwant a\ngo\n") == "error bad-line\n"
+  })
+}
+
+test "hidden files, and those outside the folder, aren't served" {
+  with_server([("lore/.git/config", "x"), ("lore/maps/.draft", "x"), ("secret", "x")], () => {
+    name = each(".git/config", "maps/.draft", "../secret", "maps")
+    expect ask("want {name}\ngo\n") == "error unknown {name}\n"
+  })
+}
+
+test "a file that changes after the start isn't sent under its old revision" {
+  with_server([("lore/a", "abc")], () => {
+    if each("abd", "ab", none) is some(contents) {
+      write_file("lore/a", contents)
+    } else {
+      remove_file("lore/a")
+    }
+
+    expect ask("want a\ngo\n") == "article a ba7816bf8f01cfea 3\nerror unreadable a\n"
+  })
+}
+
+test "the server refuses a folder that it couldn't serve in full" {
+  expect refusal_to_start([("lore/two words", "x")]).contains("can't be an article's name")
+  expect refusal_to_start([]).contains("no such file or folder")
+}

@@ -1,0 +1,22 @@
+// The lines that a caller and the server send each other. README.md describes them.
+import ./article { Article, checksum, is_name, max_name_size }
+
+pub const max_line_size = max_name_size + 100
+
+pub type Command = want(name: Str) | go
+
+pub fn parse_command(line: [u8]) -> Command? {
+  match (try line.utf8()).words().list() {
+    ["want", name] if is_name(name) => :want(name)
+    ["go"] => :go
+    else => none
+  }
+}
+
+pub fn article_line(article: Article) -> Text {
+  "article {article.name} {article.revision.hex(16)} {article.size}\n"
+}
+
+pub fn piece(article: Article, offset: Size, bytes: [u8]) -> List<u8> {
+  concat(["piece {article.name} {offset} {bytes.size} {checksum(bytes).hex(8)}\n", bytes, "\n"])
+}

@@ -1,0 +1,35 @@
+// Reads the encyclopedia's folder. The articles' bytes stay on disk until a caller needs them.
+import error
+import io
+import ./article { Article, Scanner, block_size, checksum, is_name }
+
+// Describes every file in the folder and below it, apart from hidden ones such as .git.
+pub fn scan(folder: Path) -> List<Article> {
+  var articles = List<Article>()
+  for entry in io.walk(folder, enter: below => not is_hidden(below)) {
+    if is_hidden(entry.name) or entry.stat.kind is :folder { continue }
+    if entry.stat.kind is not :file { fail error.other("{entry.name} isn't a plain file") }
+    if not is_name(entry.name) { fail error.other("{entry.name} can't be an article's name") }
+
+    var scanner = Scanner.new()
+    io.open(entry.path).read_with(chunk => scanner.add(chunk))
+    articles.push(scanner.finish(entry.name))
+  }
+
+  articles
+}
+
+fn is_hidden(path: Str) -> Bool { path.starts_with(".") or path.contains("/.") }
+
+// Returns the bytes `from..to` of an article, which have to lie in one block. Fails with :changed
+// if that block is no longer what `scan` saw, since it would then belong to another revision.
+pub fn read_piece(folder: Path, article: Article, from: Size, to: Size) -> List<u8> fails io.Error {
+  path = folder.inside(article.name) else panic("the name came from this folder")
+  index = from / block_size
+  start = index * block_size
+  block = io.open(path).read_exact(start, min(block_size, article.size - start))
+    else fail io.error(path, :changed)
+  if checksum(block) != article.checksums[index] { fail io.error(path, :changed) }
+
+  copy block[from - start..to - start]
+}
