@@ -1,6 +1,7 @@
 // What the server knows about one file of the encyclopedia. A map or a timeline is an article too.
 import crc
 import sha256 { Sha256 }
+import ./requirements
 
 pub const max_name_size = 1024
 
@@ -15,6 +16,7 @@ pub data Article {
   revision: Revision,
   size: Size,
   checksums: List<u32>,  // one for each block, so that a later change to the file is noticed
+  requires: List<Text>,  // the names of the articles that have to be present before it's shown
 }
 
 // A name has to be one word of a line of the protocol.
@@ -26,12 +28,18 @@ pub fn is_name(text: Str) -> Bool {
 pub fn checksum(bytes: [u8]) -> u32 { crc.crc32(0, bytes) }
 
 // Describes a file as its bytes are read, so that a large one needn't fit in memory.
-pub type Scanner { hash: Sha256 = Sha256.new(), size: Size = 0, checksums: List<u32> = [] }
+pub type Scanner {
+  hash: Sha256 = Sha256.new(),
+  size: Size = 0,
+  checksums: List<u32> = [],
+  finder: requirements.Finder = requirements.Finder.new(),
+}
 
 pub fn Scanner.new() -> Scanner { Scanner {} }
 
 pub fn Scanner.add(edit self, chunk: [u8]) {
   @hash.add(chunk)
+  @finder.add(chunk)
 
   var rest = chunk
   while not rest.is_empty() {
@@ -46,5 +54,5 @@ pub fn Scanner.add(edit self, chunk: [u8]) {
 
 pub fn Scanner.finish(take self, name: Str) -> Article {
   revision = @hash.digest().be64(0) else panic("a digest has 32 bytes")
-  Article { name, revision, size: @size, checksums: take @checksums }
+  Article { name, revision, size: @size, checksums: take @checksums, requires: @finder.finish() }
 }

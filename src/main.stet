@@ -3,10 +3,11 @@
 // Sends an encyclopedia in installments, so that a download can stop at any point and leave no
 // visible article without its background. README.md describes the protocol.
 import cli
+import error
 import net
 import tasks
 import server/listener
-import ./catalog { Catalog }
+import ./catalog { Catalog, LooseEnds }
 import ./shelf
 import ./talk
 
@@ -15,11 +16,21 @@ data Options is cli.Cli {
   lore: cli.File,       // the folder that holds the encyclopedia
 }
 
+fn load_catalog(folder: Path) -> Catalog {
+  Catalog.new(shelf.scan(folder)) catch LooseEnds(found) {
+    for (name, missing) in found.pairs {
+      Log.line("{name} requires {missing}, which doesn't exist")
+    }
+
+    fail error.other("the encyclopedia has loose ends")
+  }
+}
+
 // The exit code is 2 for a bad option, and 1 for any other failure.
 fn main() {
   Options { listen: address, lore } = cli.read<Options>("lore")
   folder = lore.path()
-  catalog = Catalog.new(shelf.scan(folder))
+  catalog = load_catalog(folder)
   has_listened = listener.serve(
     address.host,
     address.port,

@@ -69,6 +69,12 @@ test "a file that changes after the start isn't sent under its old revision" {
   })
 }
 
+test "the server names every loose end, and doesn't start" {
+  log = refusal_to_start([("lore/a", "requires: b ghost"), ("lore/b", "requires: a myth")])
+  expect log.contains(`"a" requires ghost, which doesn't exist`)
+  expect log.contains(`"b" requires myth, which doesn't exist`)
+}
+
 test "the server refuses a folder that it couldn't serve in full" {
   expect refusal_to_start([("lore/two words", "x")]).contains("can't be an article's name")
   expect refusal_to_start([]).contains("no such file or folder")

@@ -1,0 +1,56 @@
+// Finds what an article requires. Any of its lines can begin with `requires:`, in either case, and
+// go on with names. That way a title can come first, and an SVG map can have one in a comment.
+const keyword = "requires:"
+const byte_order_mark = "\u{feff}"
+
+pub type Finder {
+  names: Set<Text> = Set(),
+  line: List<u8>? = some([]),  // the current line so far, or none once it's known to be prose
+}
+
+pub fn Finder.new() -> Finder { Finder {} }
+
+// Reads the next bytes of the file, which may begin and end partway through a line.
+pub fn Finder.add(edit self, chunk: [u8]) {
+  var rest = chunk
+  loop {
+    (part, after) = rest.cut('\n')
+    if edit @line is some(line) {
+      line.extend(part)
+      if is_prose(line) { @line = none }
+    }
+
+    rest = after else return
+    @end_line()
+  }
+}
+
+// Returns each name once, in the order that the file has them.
+pub fn Finder.finish(take self) -> List<Text> {
+  @end_line()
+  @names.keys()
+}
+
+fn Finder.end_line(edit self) {
+  line = replace(edit @line, some([])) else return
+  for name in (listed_names(line) else return).words() { @names.add(name.utf8_lossy()) }
+}
+
+fn without_indent(line: [u8]) -> [u8] {
+  (line.strip_prefix(byte_order_mark) else line).trim_start()
+}
+
+// Returns what follows the keyword, if the line begins with it.
+fn listed_names(line: [u8]) -> [u8]? {
+  text = without_indent(line)
+  if text.first_items(keyword.size).equals_no_case_ascii(keyword) {
+    text[keyword.size..]
+  } else {
+    none
+  }
+}
+
+// Whether enough of a line has been read to tell that it lists no requirements.
+fn is_prose(line: [u8]) -> Bool {
+  without_indent(line).size >= keyword.size and listed_names(line) is none
+}
