@@ -1,12 +1,10 @@
 // The index of the whole encyclopedia. It never changes once the server has started.
 import ./article { Article }
-
-// A position in the catalog's list of articles.
-pub type ArticleId = Size
+import ./groups { ArticleId, Groups }
 
 pub type Catalog {
   pub readonly articles: List<Article>,
-  pub readonly requires: List<List<ArticleId>>,  // for each article, those that it names
+  pub readonly groups: Groups,
   ids: Map<Text, ArticleId>,
 }
 
@@ -18,8 +16,8 @@ pub fn Catalog.new(take articles: List<Article>) -> Catalog fails LooseEnds {
   var ids = Map<Text, ArticleId>()
   for id, article in articles { ids[article.name] = id }
 
-  requires = resolve(articles, ids)
-  Catalog { articles, requires, ids }
+  groups = Groups.new(resolve(articles, ids))
+  Catalog { articles, groups, ids }
 }
 
 pub fn Catalog.find(self, name: Str) -> ArticleId? { @ids.get(name) }

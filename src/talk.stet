@@ -3,7 +3,8 @@ import net
 import tasks
 import server/listener { Connection }
 import ./article { block_size }
-import ./catalog { ArticleId, Catalog }
+import ./catalog { Catalog }
+import ./groups { ArticleId }
 import ./protocol
 import ./shelf
 

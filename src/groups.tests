@@ -1,0 +1,21 @@
+import ./plain { Id, are_in_a_circle, article_count, requires_of }
+
+test "a circle is one group, which needs what any of its members requires" {
+  groups = Groups.new([[1], [2, 3], [0], [3], []])
+  circle = groups.group_of[0]
+  expect groups.members[circle] == [0, 1, 2]
+  expect groups.needs[circle] == [groups.group_of[3]]
+  expect groups.needs[groups.group_of[3]] == []
+  expect groups.members.size == 3
+}
+
+test "two articles share a group exactly when they're in a circle" (links: [(Id, Id)]) {
+  groups = Groups.new(requires_of(links))
+  for a in 0..article_count {
+    for b in 0..article_count {
+      expect groups.members[groups.group_of[a]].has(b) == are_in_a_circle(links, a, b)
+    }
+  }
+}
+
+test "an empty encyclopedia has no groups" { expect Groups.new([]).members == [] }
