@@ -37,9 +37,40 @@ test "an article is sent with its revision and a checksum" {
       article maps/coast ba7816bf8f01cfea 3
       piece maps/coast 0 3 352441c2
       abc
+      ready 1
+      finished maps/coast
       end
 
       """
+  })
+}
+
+// The queen and the war refer to each other, and both rest on the map.
+const world: List<(Str, [u8])> = [
+  ("lore/harbor", "requires: map"),
+  ("lore/map", "abc"),
+  ("lore/queen", "requires: war map"),
+  ("lore/war", "requires: queen"),
+]
+
+// Shortens a reply to its markers, and the name and offset of each piece.
+fn outline(reply: Str) -> Text {
+  reply.lines()
+    .filter_map(line => match line.words().list() {
+      ["article", name, ..] => "{name}:"
+      ["piece", _, offset, ..] => "@{offset}"
+      ["ready" | "finished" | "unknown" | "end" | "error", ..] => "{line};"
+      else => none
+    })
+    .join(" ")
+}
+
+test "background is ready first, a circle is ready together, and topics keep their order" {
+  with_server(world, () => {
+    expect outline(ask("want queen\nwant harbor\nwant queen\ngo\n"))
+      == "map: @0 ready 1; queen: @0 war: @0 ready 2; finished queen; "
+        + "harbor: @0 ready 1; finished harbor; end;"
+    expect ask("go\n") == "end\n"
   })
 }
 

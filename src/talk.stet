@@ -6,6 +6,7 @@ import ./article { block_size }
 import ./catalog { Catalog }
 import ./groups { ArticleId }
 import ./protocol
+import ./route { Route }
 import ./shelf
 
 pub const options: listener.Options = listener.Options { shutdown_timeout: 4s }
@@ -16,8 +17,7 @@ data Refusal { reason: Text }
 pub fn handle_connection(edit connection: Connection, catalog: Catalog, folder: Path) {
   {
     topics = read_request(edit connection, catalog)
-    for topic in topics { send_article(edit connection, catalog, folder, topic) }
-    connection.send("end\n")
+    send_download(edit connection, catalog, folder, topics)
   } catch Refusal(refusal) {
     connection.send("error {refusal.reason}\n")
   }
@@ -31,6 +31,21 @@ fn read_request(edit connection: Connection, catalog: Catalog) -> List<ArticleId
     match protocol.parse_command(line) else fail Refusal { reason: "bad-line" } {
       :want(name) => topics.add(catalog.find(name) else fail Refusal { reason: "unknown {name}" })
       :go => return topics.keys()
+    }
+  }
+}
+
+fn send_download(edit connection: Connection, catalog: Catalog, folder: Path, topics: [ArticleId]) {
+  var route = Route.new(catalog.groups, copy topics)
+  loop {
+    match route.next() {
+      :group(group) => {
+        members = catalog.groups.members[group]
+        for id in members { send_article(edit connection, catalog, folder, id) }
+        connection.send("ready {members.size}\n")
+      }
+      :finished(topic) => connection.send("finished {catalog.articles[topic].name}\n")
+      :end => return connection.send("end\n")
     }
   }
 }
