@@ -1,4 +1,6 @@
 // These tests run the real main on a simulated network, disk and clock.
+import codec
+import sha256
 import server/scenarios {
   close, remove_file, run_command, write_bytes, write_bytes_until, write_file,
 }
@@ -74,9 +76,84 @@ test "background is ready first, a circle is ready together, and topics keep the
   })
 }
 
+fn revision_of(contents: [u8]) -> Text { codec.hex(sha256.sha256(contents)[..8]) }
+
+// Begins a line about the current revision of one of the world's articles.
+fn holding(command: Str, name: Str) -> Text {
+  (_, contents) = world.first_where(file => file.0 == "lore/{name}") else panic("no such article")
+  "{command} {name} {revision_of(contents)}"
+}
+
+// Outlines the reply to a request that has these lines.
+fn download(lines: [Text]) -> Text { outline(ask("{lines.join("\n")}\ngo\n")) }
+
+test "what's held at the right revision isn't sent again" {
+  with_server(world, () => {
+    expect download(["want harbor", holding("have", "map")])
+      == "harbor: @0 ready 1; finished harbor; end;"
+    expect download(["want harbor", holding("have", "map"), holding("have", "harbor")])
+      == "finished harbor; end;"
+    expect download(["want queen", holding("have", "map"), holding("have", "queen")])
+      == "war: @0 ready 1; finished queen; end;"
+  })
+}
+
+test "the background of a held article is brought up to date" {
+  with_server(world, () => {
+    stale = each("have map 0123456789abcdef", "part map 0123456789abcdef 99")
+    expect download(["want harbor", holding("have", "harbor"), stale, "have gone 0123456789abcdef"])
+      == "map: @0 ready 1; finished harbor; end;"
+  })
+}
+
+test "a reconnection goes on from the last byte, and repeats a marker that was missed" {
+  with_server(world, () => {
+    expect download([
+      "want harbor",
+      "want queen",
+      holding("have", "map"),
+      holding("have", "harbor"),
+      "{holding("part", "queen")} 17",
+      "{holding("part", "war")} 4",
+    ]) == "finished harbor; queen: war: @4 ready 2; finished queen; end;"
+  })
+}
+
+test "of several lines about one article, the one that holds the most counts" {
+  with_server(world, () => {
+    part = holding("part", "map")
+    expect download(["want map", "{part} 2", "{part} 1", "have map 0123456789abcdef"])
+      == "map: @2 ready 1; finished map; end;"
+    expect download(["want map", holding("have", "map"), "{part} 1"]) == "finished map; end;"
+    expect download(["want map", "{part} 4"]) == "error oversized map;"
+  })
+}
+
+test "a large article resumes partway through a block, and an empty one has no pieces" {
+  atlas = "x".repeat(150_000)
+  with_server([("lore/atlas", atlas), ("lore/blank", "")], () => {
+    expect download(["want atlas", "want blank", "part atlas {revision_of(atlas)} 60000"])
+      == "atlas: @60000 @65536 @131072 ready 1; finished atlas; "
+        + "blank: ready 1; finished blank; end;"
+  })
+}
+
 test "a bad line closes the connection" {
   with_server([("lore/a", "abc")], () => {
-    line = each("", "hello", "want", "want a b", "want \u{1b}", "go now", "x".repeat(5000))
+    line = each(
+      "",
+      "hello",
+      "want",
+      "want a b",
+      "want \u{1b}",
+      "go now",
+      "have a",
+      "have a 12",
+      "have a 0123456789abcdeg",
+      "part a 0123456789abcdef -1",
+      "part a 0123456789abcdef 9223372036854775807",
+      "x".repeat(5000),
+    )
     expect ask("{line}\nwant a\ngo\n") == "error bad-line\n"
   })
 }

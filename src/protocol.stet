@@ -1,16 +1,28 @@
 // The lines that a caller and the server send each other. README.md describes them.
-import ./article { Article, checksum, is_name, max_name_size }
+import codec
+import ./article { Article, Revision, checksum, is_name, max_name_size }
 
 pub const max_line_size = max_name_size + 100
 
-pub type Command = want(name: Str) | go
+pub type Command =
+  | want(name: Str)
+  | have(name: Str, Revision)
+  | part(name: Str, Revision, size: Size)
+  | go
 
 pub fn parse_command(line: [u8]) -> Command? {
   match (try line.utf8()).words().list() {
     ["want", name] if is_name(name) => :want(name)
+    ["have", name, revision] if is_name(name) => :have(name, try parse_revision(revision))
+    ["part", name, revision, size] if is_name(name) =>
+      :part(name, try parse_revision(revision), try Size.of(try size.parse_digits(10)))
     ["go"] => :go
     else => none
   }
+}
+
+fn parse_revision(word: Str) -> Revision? {
+  if word.size == 16 { (try codec.from_hex(word)).be64(0) } else { none }
 }
 
 pub fn article_line(article: Article) -> Text {

@@ -2,11 +2,11 @@
 import net
 import tasks
 import server/listener { Connection }
-import ./article { block_size }
 import ./catalog { Catalog }
+import ./download { Download, Step }
 import ./groups { ArticleId }
+import ./holdings { Holdings }
 import ./protocol
-import ./route { Route }
 import ./shelf
 
 pub const options: listener.Options = listener.Options { shutdown_timeout: 4s }
@@ -16,50 +16,54 @@ data Refusal { reason: Text }
 
 pub fn handle_connection(edit connection: Connection, catalog: Catalog, folder: Path) {
   {
-    topics = read_request(edit connection, catalog)
-    send_download(edit connection, catalog, folder, topics)
+    var download = read_request(edit connection, catalog)
+    loop {
+      step = download.next()
+      connection.send(encode(step, catalog, folder))
+      if step is :end { return }
+    }
   } catch Refusal(refusal) {
     connection.send("error {refusal.reason}\n")
   }
 }
 
-fn read_request(edit connection: Connection, catalog: Catalog) -> List<ArticleId> {
-  var topics = Set<ArticleId>()
+fn read_request(edit connection: Connection, catalog: Catalog) -> Download {
+  from catalog
+
+  var topics = Set<ArticleId>(), held = Holdings.new(catalog.articles)
   connection.mark_idle()
   loop {
     line = connection.read_line(protocol.max_line_size)
+
+    // A caller may hold articles that have since been removed.
     match protocol.parse_command(line) else fail Refusal { reason: "bad-line" } {
       :want(name) => topics.add(catalog.find(name) else fail Refusal { reason: "unknown {name}" })
-      :go => return topics.keys()
-    }
-  }
-}
-
-fn send_download(edit connection: Connection, catalog: Catalog, folder: Path, topics: [ArticleId]) {
-  var route = Route.new(catalog.groups, copy topics)
-  loop {
-    match route.next() {
-      :group(group) => {
-        members = catalog.groups.members[group]
-        for id in members { send_article(edit connection, catalog, folder, id) }
-        connection.send("ready {members.size}\n")
+      :have(name, revision) => held.note_shown(catalog.find(name) else continue, revision)
+      :part(name, revision, size) => {
+        id = catalog.find(name) else continue
+        held.note_part(id, revision, size) catch _ { fail Refusal { reason: "oversized {name}" } }
       }
-      :finished(topic) => connection.send("finished {catalog.articles[topic].name}\n")
-      :end => return connection.send("end\n")
+      :go => return Download.new(catalog.groups, topics.keys(), held)
     }
   }
 }
 
-fn send_article(edit connection: Connection, catalog: Catalog, folder: Path, id: ArticleId) {
-  article = catalog.articles[id]
-  connection.send(protocol.article_line(article))
-  for from in 0..article.size by block_size {
-    bytes = shelf.read_piece(folder, article, from, min(from + block_size, article.size)) catch e {
-      Log.line("can't send an article: {e}")
-      fail Refusal { reason: "unreadable {article.name}" }
-    }
+fn encode(step: Step, catalog: Catalog, folder: Path) -> List<u8> {
+  match step {
+    :announce(id) => protocol.article_line(catalog.articles[id]).into_bytes()
+    :piece(id, from, to) => {
+      article = catalog.articles[id]
+      bytes = shelf.read_piece(folder, article, from, to) catch e {
+        Log.line("can't send an article: {e}")
+        fail Refusal { reason: "unreadable {article.name}" }
+      }
 
-    connection.send(protocol.piece(article, from, bytes))
+      protocol.piece(article, from, bytes)
+    }
+    :ready(articles) => "ready {articles.size}\n".into_bytes()
+    :finished(topic) => "finished {catalog.articles[topic].name}\n".into_bytes()
+    :end => copy "end\n".bytes
+    :pass => []
   }
 }
 
