@@ -1,9 +1,9 @@
 // These tests run the real main on a simulated network, disk and clock.
-import codec
-import sha256
 import server/scenarios {
-  close, remove_file, run_command, write_bytes, write_bytes_until, write_file,
+  close, remove_file, run_command, send_sigterm, start, write_bytes, write_bytes_until, write_file,
 }
+import ./caller { Caller, revision_of }
+import ./plain { Id, are_in_a_circle, article_count, background }
 
 with scenarios
 
@@ -14,10 +14,10 @@ fn with_server(files: [(Str, [u8])], scenario: fn()) {
 }
 
 // Sends a request on a new connection, and returns all that arrives before the server closes it.
-fn ask(request: [u8], caller: Str = "caller") -> Text {
-  reply = write_bytes_until(caller, request, 5s, _ => false)
+fn ask(request: [u8], connection: Str = "caller") -> Text {
+  reply = write_bytes_until(connection, request, 5s, _ => false)
   expect reply.is_closed()
-  close(caller)
+  close(connection)
   reply.bytes().utf8_lossy()
 }
 
@@ -75,8 +75,6 @@ test "background is ready first, a circle is ready together, and topics keep the
     expect ask("go\n") == "end\n"
   })
 }
-
-fn revision_of(contents: [u8]) -> Text { codec.hex(sha256.sha256(contents)[..8]) }
 
 // Begins a line about the current revision of one of the world's articles.
 fn holding(command: Str, name: Str) -> Text {
@@ -186,4 +184,107 @@ test "the server names every loose end, and doesn't start" {
 test "the server refuses a folder that it couldn't serve in full" {
   expect refusal_to_start([("lore/two words", "x")]).contains("can't be an article's name")
   expect refusal_to_start([]).contains("no such file or folder")
+}
+
+// ## Generated encyclopedias, whose articles are named by their numbers
+
+fn contents_of(links: [(Id, Id)], article: Int) -> Text {
+  required = links.filter(link => link.0 == article).map(link => "{link.1}")
+  "requires: {required.join(" ")}\nThe tale of {article}."
+}
+
+fn publish(links: [(Id, Id)]) {
+  send_sigterm()
+  for article in 0..article_count { write_file("lore/{article}", contents_of(links, article)) }
+  start(arguments)
+}
+
+fn is_current(caller: Caller, links: [(Id, Id)], article: Int) -> Bool {
+  caller.shows("{article}", contents_of(links, article))
+}
+
+fn is_finished(caller: Caller, links: [(Id, Id)], topic: Int) -> Bool {
+  background(links, topic).all(article => is_current(caller, links, article))
+}
+
+// Checks the rules of NOTES.md after a message.
+fn check_rules(caller: Caller, words: [Str], links: [(Id, Id)], topics: [Id]) {
+  // Whichever revision is visible, so is everything that it names.
+  for _, held in caller.shown {
+    (first_line, _) = held.bytes.utf8_lossy().cut('\n')
+    for name in first_line.words().list()[1..] { expect caller.shown.has(name) }
+  }
+
+  match words {
+    ["article" | "piece", name, ..] => {
+      topic = topics.first_where(topic => not is_finished(caller, links, topic))
+        else panic("every topic is finished")
+      expect background(links, topic).has(try name.to_int())
+    }
+    ["finished", name] => expect is_finished(caller, links, try name.to_int())
+    ["end"] => expect topics.all(topic => is_finished(caller, links, topic))
+    else => {}
+  }
+}
+
+// Makes a request, and gives the caller only the first `size` bytes of the reply.
+fn download_until(edit caller: Caller, links: [(Id, Id)], topics: [Id], size: Size) {
+  reply = ask(caller.request(topics.map(topic => "{topic}")))
+  expect reply.ends_with("end\n")
+
+  var announced = List<Int>()
+  caller.receive(reply.bytes.first_items(size), (now, words) => {
+    check_rules(now, words, links, topics)
+    if words is ["article", name, ..] { announced.push(name.to_int() else panic("a bad name")) }
+    if words is ["ready", _] {
+      // Just one circle became ready, along with any of its members that were missing.
+      expect announced.all(other => are_in_a_circle(links, announced[0], other))
+      expect is_finished(now, links, announced[0])
+      announced.clear()
+    }
+  })
+}
+
+type Cut = Int where 0 <= it <= 700
+
+type Event = connect(topics: List<Id>, cut: Cut) | add_link(Id, Id) | remove_links(Id)
+
+test "the rules hold through interruptions and edits" (
+  first: [(Id, Id)],
+  events: [Event],
+  last: [Id],
+) {
+  with_server([("lore/0", "")], () => {
+    var links = copy first, caller = Caller.new()
+    publish(links)
+    for event in events {
+      match event {
+        :connect(topics, cut) => download_until(edit caller, links, topics, cut)
+        :add_link(from, to) => {
+          links.push((from, to))
+          publish(links)
+        }
+        :remove_links(from) => {
+          links.retain(link => link.0 != from)
+          publish(links)
+        }
+      }
+    }
+
+    download_until(edit caller, links, last, 1 << 20)
+    expect last.all(topic => is_finished(caller, links, topic))
+  })
+}
+
+test "a download can be cut at any byte, and finished by the next" {
+  links: List<(Id, Id)> = [(0, 1), (1, 0), (1, 2), (3, 2)]
+  with_server([("lore/0", "")], () => {
+    publish(links)
+    for cut in 0..=ask("want 0\nwant 3\ngo\n").size {
+      var caller = Caller.new()
+      download_until(edit caller, links, [0, 3], cut)
+      download_until(edit caller, links, [0, 3], 1 << 20)
+      expect caller.shown.size == 4
+    }
+  })
 }
