@@ -136,6 +136,15 @@ test "a large article resumes partway through a block, and an empty one has no p
   })
 }
 
+test "an unknown topic is reported, and the others are still sent" {
+  with_server(world, () => {
+    expect download(["want atlantis", "want map", "want atlantis"])
+      == "unknown atlantis; map: @0 ready 1; finished map; end;"
+    expect download(List.filled_by(1000, i => "want {i}")).ends_with("unknown 999; end;")
+    expect download(List.filled_by(1001, i => "want {i}")) == "error too-many-unknown;"
+  })
+}
+
 test "a bad line closes the connection" {
   with_server([("lore/a", "abc")], () => {
     line = each(
@@ -159,7 +168,7 @@ test "a bad line closes the connection" {
 test "hidden files, and those outside the folder, aren't served" {
   with_server([("lore/.git/config", "x"), ("lore/maps/.draft", "x"), ("secret", "x")], () => {
     name = each(".git/config", "maps/.draft", "../secret", "maps")
-    expect ask("want {name}\ngo\n") == "error unknown {name}\n"
+    expect ask("want {name}\ngo\n") == "unknown {name}\nend\n"
   })
 }
 

@@ -9,14 +9,26 @@ import ./holdings { Holdings }
 import ./protocol
 import ./shelf
 
+// The rest of a request is bounded by the size of the catalog, however many lines it has.
+const max_unknown_topics = 1000
+
 pub const options: listener.Options = listener.Options { shutdown_timeout: 4s }
 
 // The caller is sent `error` and this reason, and the connection is closed.
 data Refusal { reason: Text }
 
+data Request {
+  topics: Set<ArticleId> = Set(),  // most wanted first
+  unknown: Set<Text> = Set(),      // topics that no article is named for
+  held: Holdings,
+}
+
 pub fn handle_connection(edit connection: Connection, catalog: Catalog, folder: Path) {
   {
-    var download = read_request(edit connection, catalog)
+    Request { topics, unknown, held } = read_request(edit connection, catalog)
+    for name in unknown { connection.send("unknown {name}\n") }
+
+    var download = Download.new(catalog.groups, topics.keys(), held)
     loop {
       step = download.next()
       connection.send(encode(step, catalog, folder))
@@ -27,25 +39,33 @@ pub fn handle_connection(edit connection: Connection, catalog: Catalog, folder: 
   }
 }
 
-fn read_request(edit connection: Connection, catalog: Catalog) -> Download {
+fn read_request(edit connection: Connection, catalog: Catalog) -> Request {
   from catalog
 
-  var topics = Set<ArticleId>(), held = Holdings.new(catalog.articles)
+  var request = Request { held: Holdings.new(catalog.articles) }
   connection.mark_idle()
   loop {
     line = connection.read_line(protocol.max_line_size)
 
     // A caller may hold articles that have since been removed.
     match protocol.parse_command(line) else fail Refusal { reason: "bad-line" } {
-      :want(name) => topics.add(catalog.find(name) else fail Refusal { reason: "unknown {name}" })
-      :have(name, revision) => held.note_shown(catalog.find(name) else continue, revision)
+      :want(name) => request.want(name, catalog)
+      :have(name, revision) => request.held.note_shown(catalog.find(name) else continue, revision)
       :part(name, revision, size) => {
         id = catalog.find(name) else continue
-        held.note_part(id, revision, size) catch _ { fail Refusal { reason: "oversized {name}" } }
+        request.held.note_part(id, revision, size) catch _ {
+          fail Refusal { reason: "oversized {name}" }
+        }
       }
-      :go => return Download.new(catalog.groups, topics.keys(), held)
+      :go => return request
     }
   }
+}
+
+// A topic that has been removed mustn't keep a caller who reconnects from finishing the others.
+fn Request.want(edit self, name: Str, catalog: Catalog) {
+  if catalog.find(name) is some(id) { @topics.add(id) } else { @unknown.add(name) }
+  if @unknown.size > max_unknown_topics { fail Refusal { reason: "too-many-unknown" } }
 }
 
 fn encode(step: Step, catalog: Catalog, folder: Path) -> List<u8> {
