@@ -3,6 +3,7 @@
 // Sends an encyclopedia in installments, so that a download can stop at any point and leave no
 // visible article without its background. README.md describes the protocol.
 import cli
+import cores
 import error
 import net
 import tasks
@@ -31,13 +32,15 @@ fn main() {
   Options { listen: address, lore } = cli.read<Options>("lore")
   folder = lore.path()
   catalog = load_catalog(folder)
-  has_listened = listener.serve(
-    address.host,
-    address.port,
-    talk.options,
-    port => Console.line("listening on {address.line_with_port(port)}"),
-    connection => talk.handle_connection(edit connection, catalog, folder),
-    talk.send_goodbye,
-  )
-  if not has_listened { tasks.quit(1) }
+  cores.each(cores.count(), _ => {
+    has_listened = listener.serve(
+      address.host,
+      address.port,
+      talk.options(catalog),
+      port => Console.line("listening on {address.line_with_port(port)}"),
+      connection => talk.handle_connection(edit connection, catalog, folder),
+      talk.send_goodbye,
+    )
+    if not has_listened { tasks.quit(1) }
+  })
 }

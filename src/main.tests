@@ -1,6 +1,9 @@
 // These tests run the real main on a simulated network, disk and clock.
+import net
+import tasks
 import server/scenarios {
-  close, remove_file, run_command, send_sigterm, start, write_bytes, write_bytes_until, write_file,
+  checkpoint, close, remove_file, run_command, send_sigterm, start, wait, write_bytes,
+  write_bytes_until, write_file,
 }
 import ./caller { Caller, revision_of }
 import ./plain { Id, are_in_a_circle, article_count, background }
@@ -193,6 +196,66 @@ test "the server names every loose end, and doesn't start" {
 test "the server refuses a folder that it couldn't serve in full" {
   expect refusal_to_start([("lore/two words", "x")]).contains("can't be an article's name")
   expect refusal_to_start([]).contains("no such file or folder")
+}
+
+// ## Several callers, slow ones, and shutting down
+
+test "callers who download at once each get their own reply" {
+  atlas = "x".repeat(200_000)
+  with_server([("lore/atlas", atlas)], () => {
+    requests =
+      List.filled_by(3, i => "want atlas\npart atlas {revision_of(atlas)} {i * 70_000}\ngo\n")
+    alone = requests.map(request => ask(request))
+    together = simulate(only: [], () => tasks.map_index(3, i => ask(requests[i], "caller-{i}")))
+    expect together == alone
+  })
+}
+
+// Sends a request, and waits while the reply backs up unread.
+fn stall(request: Str) -> net.Conn {
+  socket = net.connect("127.0.0.1", 8090)
+  socket.add(request)
+  wait(1s)
+  socket
+}
+
+test "a caller who stops reading doesn't hold up another" {
+  with_server([("lore/atlas", "x".repeat(1 << 20)), ("lore/map", "abc")], () => {
+    _slow = stall("want atlas\ngo\n")
+    expect download(["want map"]) == "map: @0 ready 1; finished map; end;"
+  })
+}
+
+test "a shutdown ends a download between messages, and it resumes after the restart" {
+  atlas = "x".repeat(1 << 20)
+  with_server([("lore/atlas", atlas)], () => {
+    slow = stall("want atlas\ngo\n")
+    since = checkpoint()
+    var reply = List<u8>()
+    tasks.all(
+      () => {
+        _ = tasks.sleep(100ms)
+        while slow.next() is some(chunk) { reply.extend(chunk) }
+      },
+      () => send_sigterm(),
+    )
+    expect since.exit_codes() == [0]
+    expect reply.ends_with("x\nerror stopping\n")
+
+    var caller = Caller.new()
+    caller.receive(reply[..reply.size - "error stopping\n".size], (_, _) => {})
+    expect not caller.shows("atlas", atlas)
+
+    start(arguments)
+    caller.receive(ask(caller.request(["atlas"])), (_, _) => {})
+    expect caller.shows("atlas", atlas)
+  })
+}
+
+test "a request that's never completed gets nothing but a timeout" {
+  with_server(world, () => {
+    expect write_bytes_until("slow", "want map\n", 2m, _ => false).bytes() == "error timeout\n"
+  })
 }
 
 // ## Generated encyclopedias, whose articles are named by their numbers

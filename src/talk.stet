@@ -12,7 +12,19 @@ import ./shelf
 // The rest of a request is bounded by the size of the catalog, however many lines it has.
 const max_unknown_topics = 1000
 
-pub const options: listener.Options = listener.Options { shutdown_timeout: 4s }
+// Messages are sent in batches, and other callers get their turn after each.
+const full_batch_size = 64 << 10
+const max_batch_steps = 1000
+
+pub fn options(catalog: Catalog) -> listener.Options {
+  // At worst, a caller wants and holds every article, and they're all in one chain or circle.
+  memory = (2 << 20) + 256 * catalog.articles.size
+  listener.Options {
+    shutdown_timeout: 4s,
+    memory_per_connection: memory,
+    limits: tasks.Limits { cpu: :per_slice(10s), memory: 4 * memory },
+  }
+}
 
 // The caller is sent `error` and this reason, and the connection is closed.
 data Refusal { reason: Text }
@@ -24,19 +36,41 @@ data Request {
 }
 
 pub fn handle_connection(edit connection: Connection, catalog: Catalog, folder: Path) {
+  var batch = List<u8>()
   {
     Request { topics, unknown, held } = read_request(edit connection, catalog)
-    for name in unknown { connection.send("unknown {name}\n") }
+    for name in unknown { batch.extend("unknown {name}\n") }
 
     var download = Download.new(catalog.groups, topics.keys(), held)
-    loop {
-      step = download.next()
-      connection.send(encode(step, catalog, folder))
-      if step is :end { return }
+    while not fill_batch(edit batch, edit download, catalog, folder) {
+      connection.send(batch)
+      batch.clear()
+
+      // A download may take hours and can be resumed, so a shutdown doesn't wait for it.
+      if not tasks.yield_now() or listener.is_draining() { fail Refusal { reason: "stopping" } }
     }
   } catch Refusal(refusal) {
-    connection.send("error {refusal.reason}\n")
+    batch.extend("error {refusal.reason}\n")
   }
+
+  connection.send(batch)
+}
+
+// Adds the download's next messages to the batch, and returns true if they include its last.
+fn fill_batch(
+  edit batch: List<u8>,
+  edit download: Download,
+  catalog: Catalog,
+  folder: Path,
+) -> Bool {
+  for _ in 0..max_batch_steps {
+    step = download.next()
+    batch.extend(encode(step, catalog, folder))
+    if step is :end { return true }
+    if batch.size >= full_batch_size { break }
+  }
+
+  false
 }
 
 fn read_request(edit connection: Connection, catalog: Catalog) -> Request {
@@ -92,6 +126,8 @@ pub fn send_goodbye(socket: net.Conn, reason: listener.EndReason) {
   match reason {
     :full => _ = Net.write(socket, "error busy\n")
     :too_long => _ = Net.write(socket, "error bad-line\n")
-    :draining | :idle | :stopped(_) | :closed | :aborted => {}
+    :draining => _ = Net.write(socket, "error stopping\n")
+    :idle => _ = Net.write(socket, "error timeout\n")
+    :stopped(_) | :closed | :aborted => {}
   }
 }
