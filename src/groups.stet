@@ -14,8 +14,86 @@ pub type Groups {
   pub readonly members: List<List<ArticleId>>,   // for each group
   pub readonly needs: List<List<GroupId>>,       // for each group, the others that its members name
 }
+  claim @group_of.size == @requires.size and @needs.size == @members.size
+  claim lists_members(@members, @group_of)
+  claim lists_needs(@needs, @requires, @group_of)
+
+// Each article is a member of its own group, and of no other.
+pub spec fn lists_members(members: [List<ArticleId>], group_of: [GroupId]) -> Bool {
+  (every article, group in group_of { group < members.size and members[group].has(article) })
+    and every group, articles in members {
+      every article in articles { group_of.get(article) == group }
+    }
+}
+
+// A group needs just the other groups that its members refer to, and they all have lower numbers.
+pub spec fn lists_needs(
+  needs: [List<GroupId>],
+  requires: [List<ArticleId>],
+  group_of: [GroupId],
+) -> Bool {
+  (every article, required in requires {
+    every other in required { is_covered(needs, group_of, article, other) }
+  })
+    and every group, needed_groups in needs {
+      every needed in needed_groups {
+        needed < group and refers_to(requires, group_of, group, needed)
+      }
+    }
+}
+
+// Whether `other` is in the article's own group, or in one that this group needs.
+pub spec fn is_covered(
+  needs: [List<GroupId>],
+  group_of: [GroupId],
+  article: Int,
+  other: Int,
+) -> Bool {
+  group = group_of.get(article) else return false
+  needed = group_of.get(other) else return false
+  needed == group or (group < needs.size and needs[group].has(needed))
+}
+
+// Whether a member of one group names a member of another.
+pub spec fn refers_to(
+  requires: [List<ArticleId>],
+  group_of: [GroupId],
+  group: Int,
+  needed: Int,
+) -> Bool {
+  any article, required in requires {
+    group_of.get(article) == group and any other in required { group_of.get(other) == needed }
+  }
+}
+
+// Whether each of these articles requires the next.
+pub spec fn Groups.is_chain(self, chain: [ArticleId]) -> Bool {
+  (every article in chain { article < @requires.size })
+    and every i in 1..chain.size { @requires[chain[i - 1]].has(chain[i]) }
+}
+
+// **Circles.** The articles on a chain that comes back to its start are all in one group.
+pub proof fn circle_is_one_group(groups: Groups, chain: [ArticleId]) {
+  require groups.is_chain(chain), chain.size > 0, chain[0] == chain[chain.size - 1]
+  claim every article in chain { groups.group_of[article] == groups.group_of[chain[0]] }
+
+  prove every i in 0..chain.size { groups.group_of[chain[i]] == groups.group_of[chain[0]] } by {
+    chain_descends(groups, chain, 0, i)
+    chain_descends(groups, chain, i, chain.size - 1)
+  }
+}
+
+proof fn chain_descends(groups: Groups, chain: [ArticleId], from: Int, to: Int) {
+  require groups.is_chain(chain), 0 <= from <= to < chain.size
+  claim groups.group_of[chain[to]] <= groups.group_of[chain[from]]
+  decreases to - from
+
+  if from < to { chain_descends(groups, chain, from, to - 1) }
+}
 
 pub fn Groups.new(take requires: List<List<ArticleId>>) -> Groups {
+  claim result.requires == old requires
+
   circles = Graph
     .of(requires, (edges, required) => {
       for other in required { edges.add(other) }
@@ -28,6 +106,8 @@ pub fn Groups.new(take requires: List<List<ArticleId>>) -> Groups {
 }
 
 fn list_members(group_of: [GroupId], group_count: Size) -> List<List<ArticleId>> {
+  claim result.size == group_count and lists_members(result, group_of)
+
   var members = List.filled(group_count, List<ArticleId>())
   for article, group in group_of { members[group].push(article) }
 
@@ -40,6 +120,8 @@ fn list_needs(
   group_of: [GroupId],
   group_count: Size,
 ) -> List<List<GroupId>> {
+  claim result.size == group_count and lists_needs(result, requires, group_of)
+
   var needs = List.filled(group_count, List<GroupId>())
   for article, required in requires {
     group = group_of[article]
