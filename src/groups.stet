@@ -66,6 +66,16 @@ pub spec fn refers_to(
   }
 }
 
+// Whether a group is `goal` itself, or part of its background.
+pub spec fn Groups.is_background(self, group: Int, goal: Int) -> Bool {
+  decreases @needs.size - group
+
+  group == goal
+    or (group >= 0 and any above in group + 1..@needs.size {
+      @needs[above].has(group) and @is_background(above, goal)
+    })
+}
+
 // Whether each of these articles requires the next.
 pub spec fn Groups.is_chain(self, chain: [ArticleId]) -> Bool {
   (every article in chain { article < @requires.size })

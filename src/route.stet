@@ -14,10 +14,61 @@ pub type Route {
   pub readonly given: Set<GroupId> = Set(),
   path: List<Visit> = [],  // starts at the current topic's group, and each needs the next
 }
+  claim @finished_count <= @topics.size and every topic in @topics { topic < @groups.group_of.size }
+  claim every i in 0..@finished_count { @given.has(@groups.group_of[@topics[i]]) }
+  claim every group in @given {
+    group < @groups.needs.size and every needed in @groups.needs[group] { @given.has(needed) }
+  }
+  claim if not @path.is_empty() {
+    @finished_count < @topics.size
+      and is_path(@path, @groups, @given, @groups.group_of[@topics[@finished_count]])
+  }
 
-pub fn Route.new(groups: Groups, take topics: List<ArticleId>) -> Route { Route { groups, topics } }
+spec fn is_path(path: [Visit], groups: Groups, given: Set<GroupId>, goal: Int) -> Bool {
+  path.size > 0
+    and path[0].group == goal
+    and (every i in 0..path.size {
+      every j in 0..i { path[i].group < path[j].group }
+    })
+    and every visit in path {
+      visit.group < groups.needs.size
+        and not given.has(visit.group)
+        and groups.is_background(visit.group, goal)
+        and visit.needs_met <= groups.needs[visit.group].size
+        and every i in 0..visit.needs_met { given.has(groups.needs[visit.group][i]) }
+    }
+}
+
+// Whether a group belongs to the most wanted topic that's still unfinished.
+pub spec fn Route.is_due(self, group: Int) -> Bool {
+  @finished_count < @topics.size
+    and @groups.is_background(group, @groups.group_of[@topics[@finished_count]])
+}
+
+pub fn Route.new(groups: Groups, take topics: List<ArticleId>) -> Route {
+  require topics.all(topic => topic < groups.group_of.size)
+  claim result.groups == groups and result.topics == old topics
+  claim result.finished_count == 0 and result.given.is_empty()
+
+  Route { groups, topics }
+}
 
 pub fn Route.next(edit self) -> Stop {
+  claim @groups == old @groups and @topics == old @topics
+  claim every group: GroupId {
+    @given.has(group) == ((old @given).has(group) or result == :group(group))
+  }
+
+  claim match result {
+    :group(group) => not (old @given).has(group)
+      and @is_due(group)
+      and @finished_count == old @finished_count
+      and not (old @given).has(@groups.group_of[@topics[@finished_count]])
+    :finished(topic) =>
+      @finished_count == old @finished_count + 1 and topic == @topics[old @finished_count]
+    :end => @finished_count == old @finished_count and @finished_count == @topics.size
+  }
+
   topic = @topics.get(@finished_count) else return :end
   goal = @groups.group_of[topic]
   if @given.has(goal) {
@@ -27,6 +78,8 @@ pub fn Route.next(edit self) -> Stop {
 
   if @path.is_empty() { @path.push(Visit { group: goal }) }
   loop {
+    invariant is_path(@path, @groups, @given, goal)
+
     last = @path.size - 1
     Visit { group, needs_met } = @path[last]
     match @groups.needs[group].get(needs_met) {
