@@ -16,12 +16,106 @@ pub type Step =
 data Installment { group: GroupId, members_done: Size = 0, announced: List<ArticleId> = [] }
 
 pub type Download { route: Route, held: Holdings, installment: Installment? = none }
+  claim @held.articles.size == @route.groups.requires.size
+
+  // **Background.** A ready article is whole, and everything that it requires is ready too.
+  claim every article, required in @route.groups.requires {
+    if @is_ready(article) {
+      @held.is_whole(article) and every other in required { @is_ready(other) }
+    }
+  }
+
+  claim every i in 0..@route.finished_count { @is_ready(@route.topics[i]) }
+  claim if @installment is some(installment) {
+    @route.given.has(installment.group)
+      and @route.is_due(installment.group)
+      and not @is_ready(@route.topics[@route.finished_count])
+      and installment.is_on_track(@route.groups.members[installment.group], @held)
+  }
+
+// Whether this download has got past an article's group.
+pub spec fn Download.is_ready(self, article: Int) -> Bool {
+  group = @route.groups.group_of.get(article) else return false
+  @route.given.has(group) and @installment?.group != group
+}
+
+// The articles that the next `:ready` will be about.
+spec fn Download.announced(self) -> [ArticleId] {
+  if @installment is some(installment) { installment.announced } else { [] }
+}
+
+spec fn Installment.is_on_track(self, members: [ArticleId], held: Holdings) -> Bool {
+  @members_done <= members.size
+    and (every article in @announced { members.has(article) and held.bytes.has(article) })
+    and every i in 0..@members_done {
+      held.is_whole(members[i]) and (held.shown.has(members[i]) or @announced.has(members[i]))
+    }
+}
+
+// **Circles.** At any point in a download, either all of a circle is ready or none of it is.
+pub proof fn circle_is_ready_together(download: Download, chain: [ArticleId]) {
+  require download.route.groups.is_chain(chain), chain.size > 0, chain[0] == chain[chain.size - 1]
+  claim every article in chain { download.is_ready(article) == download.is_ready(chain[0]) }
+
+  groups.circle_is_one_group(download.route.groups, chain)
+}
 
 pub fn Download.new(groups: Groups, take topics: List<ArticleId>, take held: Holdings) -> Download {
+  require held.articles.size == groups.requires.size
+  claim result.route.groups == groups and result.route.topics == old topics
+  claim identical(result.held, old held)
+    and every article: ArticleId { not result.is_ready(article) }
+
   Download { route: Route.new(groups, topics), held }
 }
 
 pub fn Download.next(edit self) -> Step {
+  claim @route.groups == old @route.groups and @route.topics == old @route.topics
+  claim @held.articles == old @held.articles and @held.shown == old @held.shown
+
+  // **Markers.** A marker covers what was announced since the last one, which is then ready. No
+  // article becomes ready without a marker, unless the caller already shows it.
+  claim match result {
+    :announce(article) => @announced() == (old self).announced() + [article]
+    :ready(articles) => articles == (old self).announced()
+      and @announced().size == 0
+      and every article in articles { @is_ready(article) }
+    else => @announced() == (old self).announced()
+  }
+
+  claim every article: ArticleId {
+    if (old self).is_ready(article) {
+      @is_ready(article)
+    } else if @is_ready(article) {
+      @held.shown.has(article) or (result is :ready(articles) and articles.has(article))
+    } else {
+      true
+    }
+  }
+
+  // **Nothing twice.** A piece begins where the caller's bytes end, and only pieces add to them.
+  claim if result is :announce(article) { not @held.shown.has(article) }
+  claim every article: ArticleId {
+    spec before = (old @held).size_held(article)
+    if result is :piece(sent, from, to) and sent == article {
+      from == before and from < to and @held.size_held(article) == to and @announced().has(article)
+    } else {
+      @held.size_held(article) == before
+    }
+  }
+
+  // **Most wanted first.** What's sent is for the first topic that isn't ready.
+  claim if result is :announce(article) | :piece(article, _, _) {
+    @route.is_due(@route.groups.group_of[article])
+      and not @is_ready(@route.topics[@route.finished_count])
+  }
+
+  // **No loose ends.**
+  claim if result is :finished(topic) { @is_ready(topic) }
+  claim if result is :end {
+    every topic in @route.topics { @is_ready(topic) }
+  }
+
   edit installment = @installment else {
     return match @route.next() {
       :group(group) => {
@@ -47,6 +141,8 @@ pub fn Download.next(edit self) -> Step {
 // doesn't show is still announced, since the download that brought it may have stopped just before
 // its marker.
 fn Installment.advance(edit self, member: ArticleId, edit held: Holdings) -> Step {
+  proved require member < held.articles.size
+
   if not held.shown.has(member) and @announced.last() != member {
     @announced.push(member)
     held.note_bytes(member, 0)
