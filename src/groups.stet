@@ -90,6 +90,7 @@ pub proof fn circle_is_one_group(groups: Groups, chain: [ArticleId]) {
   prove every i in 0..chain.size { groups.group_of[chain[i]] == groups.group_of[chain[0]] } by {
     // Group numbers never rise along a chain, so this one's is between those of the two ends.
     chain_descends(groups, chain, 0, i)
+
     // The chain's end is its start.
     chain_descends(groups, chain, i, chain.size - 1)
   }

@@ -18,7 +18,7 @@ const max_batch_steps = 1000
 
 pub fn options(catalog: Catalog) -> listener.Options {
   // At worst, a caller wants and holds every article, and they're all in one chain or circle.
-  memory = (2 << 20) + 256 * catalog.articles.size
+  memory = (2 << 20) + 160 * catalog.articles.size
   listener.Options {
     shutdown_timeout: 4s,
     memory_per_connection: memory,

@@ -1,24 +1,115 @@
-// A short check of the built server, on real sockets and files.
+// Runs the built server on real sockets and files, with a large encyclopedia. Half of its articles
+// are one circle, the rest are a chain that rests on the circle, and all of them need a large
+// atlas.
 import exec
 import io
 import net
 import settings
+import tasks
+import server/listener
+
+const article_count = 20_000
+const circle_size = article_count / 2
+const atlas_size = 50 << 20
+const topic = "{article_count - 1}"
+
+fn requirement_of(article: Int) -> Int {
+  if article == 0 { circle_size - 1 } else { article - 1 }
+}
+
+// Returns the size of all the files.
+fn write_encyclopedia() -> Int {
+  io.make_folders("lore")
+  io.save("lore/atlas", List.filled_by(atlas_size, i => u8(i % 251)), durable: false)
+  var total = atlas_size
+  for article in 0..article_count {
+    contents = "requires: atlas {requirement_of(article)}\n{"lore ".repeat(100)}"
+    io.save("lore/{article}", contents, durable: false)
+    total += contents.size
+  }
+
+  total
+}
+
+data Held { revision: Text, size: Int, received: Int = 0, is_shown: Bool = false }
+
+type Caller { held: Map<Text, Held> = Map(), received: Int = 0 }
+
+fn Caller.request(self) -> Text {
+  lines = @held.map((name, held) => if held.is_shown {
+    "have {name} {held.revision}\n"
+  } else {
+    "part {name} {held.revision} {held.received}\n"
+  })
+
+  "want {topic}\n{lines.join("")}go\n"
+}
+
+// Hangs up once `allowance` more bytes of articles have come. Returns whether it reached the end.
+fn Caller.connect(edit self, port: net.Port, allowance: Int) -> Bool {
+  socket = net.connect("127.0.0.1", port)
+  var connection = listener.wrap_outgoing(socket.id(), 60s), announced = List<Text>()
+  connection.send(@request())
+
+  limit = @received + allowance
+  while @received < limit {
+    line = connection.read_line(2000).utf8_lossy()
+    match line.words().list() {
+      ["article", name, revision, size] => {
+        if not @held.has(name) { @held[name] = Held { revision, size: number(size) } }
+        announced.push(name)
+      }
+      ["piece", name, offset, size, _] => {
+        edit held = @held.get(name) else panic("{name} wasn't announced")
+        if number(offset) != held.received { panic("a piece of {name} is out of place") }
+        _ = connection.read_exact(number(size) + 1)
+        held.received += number(size)
+        @received += number(size)
+      }
+      ["ready", _] => @show(replace(edit announced, []))
+      ["finished", _] => {}
+      ["end"] => return true
+      else => panic("an unexpected line: {line}")
+    }
+  }
+
+  false
+}
+
+fn Caller.show(edit self, names: [Text]) {
+  for name in names {
+    edit held = @held.get(name) else panic("{name} wasn't announced")
+    if held.received != held.size { panic("{name} is ready too soon") }
+    held.is_shown = true
+  }
+
+  for article in names.filter_map(name => name.to_int()) {
+    if not @shows("atlas") or not @shows("{requirement_of(article)}") {
+      panic("{article} is ready without its background")
+    }
+  }
+}
+
+fn Caller.shows(self, name: Str) -> Bool { @held.get(name)?.is_shown else false }
+
+fn number(word: Str) -> Int { word.to_int() else panic("{word} isn't a number") }
 
 fn main() {
   program = Env.get("PROGRAM") else panic("PROGRAM isn't set")
   port = settings.port("PORT") else panic("PORT isn't set")
-  io.make_folders("lore")
-  io.save("lore/a", "abc")
+  total_size = write_encyclopedia()
   command = exec.any_program(program, ["--listen", "127.0.0.1:{port}", "--lore", "lore"])
   :started(server) = exec.start(command, exec.Start { output: :pipe, error: :inherit })
     else panic("the server didn't start")
   if Exec.stream(server, :output)?.next() is none { panic("the server didn't start") }
 
-  caller = net.connect("127.0.0.1", port)
-  caller.add("want a\ngo\n".bytes)
-  var reply = List<u8>()
-  while caller.next() is some(chunk) { reply.extend(chunk) }
-  if not reply.contains("\nabc\n") { panic("the article wasn't sent") }
+  // Eight callers download at once, and each keeps losing its connection.
+  _ = tasks.map_index(8, i => {
+    var caller = Caller {}
+    while not caller.connect(port, (i + 1) << 21) {}
+    if not caller.shows(topic) { panic("the topic isn't ready") }
+    if caller.received != total_size { panic("{caller.received} bytes came, not {total_size}") }
+  })
 
   if exec.stop(server, :term, 10s) is not :exited(0) { panic("the server didn't stop cleanly") }
 }
