@@ -13,3 +13,15 @@
 4. Whenever I connect, the download goes on with my most wanted topic that's still unfinished, and brings nothing that this topic doesn't need.
 5. When I'm told that the download is over, every topic that I named, and that exists, is ready.
 6. What I'm sent under a revision is that revision's bytes, and I can check each piece.
+
+## Other rules that a user would notice
+- Files and folders whose names begin with a dot aren't served. The server refuses to start if it finds a symbolic link or another special file.
+- A name has at most 1,024 bytes, and no spaces or control characters. The server refuses to start if a file has any other name. Names are compared byte for byte, so case and accents matter.
+- `requires:` may be indented, and in either case. An article may require itself. A file in UTF-16 is sent, but its `requires:` lines aren't seen.
+- A topic that's named twice keeps its first place. A request may name at most 1,000 topics that don't exist.
+- A request's lines may come in any order before `go`. If several are about one article, the one that holds the most of the current revision counts. Those about articles that no longer exist are ignored.
+- The background of an article that the caller already shows is still brought up to date. Held articles that no topic needs aren't.
+- An article that the caller holds in full, but only as a `part`, is announced again with no pieces, so that it gets its marker.
+- A caller that's silent for a minute before `go`, or reads nothing for a minute, is disconnected.
+- Each caller is allowed memory for the whole encyclopedia, so fewer fit at once as it grows. The rest get `error busy`.
+- SIGTERM ends each long download between two messages, with `error stopping`.

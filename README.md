@@ -1,3 +1,84 @@
 # Lore Without Loose Ends
 
-A TCP server that sends a fictional encyclopedia in installments. SPEC.md says what it's for.
+A TCP server that sends a huge fictional encyclopedia in installments. A download can stop at any byte, and no visible article is left without the background that it requires.
+
+    stet build
+    tmp/main --listen 127.0.0.1:7070 --lore sample
+
+Then, in another bash:
+
+    exec 3<>/dev/tcp/127.0.0.1/7070; printf 'want people/isolde\ngo\n' >&3; cat <&3
+
+The timeline comes first. The queen and her war refer to each other, so they're ready together:
+
+    article timelines/third-age 06a5778e15f31313 125
+    piece timelines/third-age 0 125 6e51cd09
+    …
+    ready 1
+    article events/salt-war 8055da0a07dccf34 116
+    piece events/salt-war 0 116 c320ed29
+    …
+    article people/isolde 736c1b4dd8d8fc02 135
+    piece people/isolde 0 135 7da487a2
+    …
+    ready 2
+    finished people/isolde
+    end
+
+Had the line dropped 60 bytes into the queen, this would fetch just her last 75:
+
+    exec 3<>/dev/tcp/127.0.0.1/7070; cat >&3 <<END; cat <&3
+    want people/isolde
+    have timelines/third-age 06a5778e15f31313
+    part events/salt-war 8055da0a07dccf34 116
+    part people/isolde 736c1b4dd8d8fc02 60
+    go
+    END
+
+There's no sign-in or encryption, so anyone who can reach the port can read the encyclopedia.
+
+## The encyclopedia
+Each file in the folder is an article, whether it's prose, a map or a timeline. Its name is its path there, and its revision is the first 16 hex digits of its SHA-256. Any line of it can list its background:
+
+    requires: events/salt-war timelines/third-age
+
+The server reads the folder as it starts, and refuses to start if something that's required doesn't exist. Restart it to publish an edit. It keeps only an index in memory: a million articles and a 4 GB map took 500 MB, and under a minute to start.
+
+## The protocol
+A connection carries one request and its reply. Lines are UTF-8, and end in LF (or CR LF in a request).
+
+| The caller sends | Meaning |
+|-|-|
+| `want NAME` | A topic. List the most wanted first. |
+| `have NAME REVISION` | I have all of this revision, and it was marked ready. |
+| `part NAME REVISION SIZE` | I have its first SIZE bytes, which may be all of them, but it wasn't marked ready. |
+| `go` | That's all. |
+
+| The server sends | Meaning |
+|-|-|
+| `unknown NAME` | There's no such topic. The others are still sent. |
+| `article NAME REVISION SIZE` | This article is in the current group. Any pieces that you lack come next. |
+| `piece NAME OFFSET SIZE CRC` | SIZE bytes follow, at most 65,536, and then an LF. CRC is their CRC-32, in hex. |
+| `ready COUNT` | Show the COUNT articles that were announced since the last `ready`, all at once. |
+| `finished NAME` | This topic and all of its background are ready. |
+| `end` | Every topic is finished. |
+| `error REASON` | The reply stops here. All that came before it is good. |
+
+A caller has three duties:
+- Keep pieces out of sight, and go on showing any older revision, until a whole `ready` line has come.
+- If a piece fails its check, drop it and hang up.
+- After an interruption, ask again with the same topics and what you now hold.
+
+Try again later after the reasons `busy`, `stopping` and `timeout`. `unreadable NAME` means that the file can't be read, or has changed since the server started. The rest are faults in the request: `bad-line`, `oversized NAME` for a `part` that's larger than its revision, and `too-many-unknown`.
+
+## What's proved
+These hold for every encyclopedia and request. They're about the messages that the server chooses (src/download.stet), and take the caller's word for what it holds.
+- When an article is marked ready, the caller has all of it. Everything that it requires is whole and ready too, and so on all the way down.
+- Articles in a circle of references become ready in the same step. Its marker covers all of them but those that the caller already shows.
+- A piece begins exactly where the caller's bytes of that revision end, and an article that the caller shows at the right revision isn't even announced. Other revisions count for nothing.
+- All that's sent belongs to the group of the most wanted topic that isn't ready, or to a group that this one depends on.
+- `finished` comes only when its topic is ready, and `end` only when they all are.
+
+The graph library finds the circles. That its groups can be put in order is checked at every start. That a group holds nothing more than one circle is only tested.
+
+The rest is only tested: finding the `requires:` lines, reading requests, writing messages, revisions and checksums, noticing a changed file, shutting down, and that a download comes to an end. The tests include a caller that checks the rules after every message, on generated encyclopedias that are edited between interrupted downloads. test/run.stet runs the built server with 20,000 articles and eight callers that keep hanging up.
