@@ -211,6 +211,16 @@ test "callers who download at once each get their own reply" {
   })
 }
 
+// This one is short, so that it's tried in many more orders.
+test "callers who ask at once don't share their topics or holdings" {
+  with_server(world, () => {
+    requests: List<Text> = ["want queen\ngo\n", "want harbor\n{holding("have", "map")}\ngo\n"]
+    alone = requests.map(request => ask(request))
+    together = simulate(only: [], () => tasks.map_index(2, i => ask(requests[i], "caller-{i}")))
+    expect together == alone
+  })
+}
+
 // Sends a request, and waits while the reply backs up unread.
 fn stall(request: Str) -> net.Conn {
   socket = net.connect("127.0.0.1", 8090)
