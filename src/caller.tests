@@ -15,6 +15,15 @@ pub fn Caller.shows(self, name: Str, contents: [u8]) -> Bool {
   @shown.get(name) is some(held) and held.bytes == contents
 }
 
+// Acts as if an earlier download had brought the first `size` bytes of an article.
+pub fn Caller.keep_start(edit self, name: Str, contents: [u8], size: Size) {
+  @staged[name] = Held {
+    revision: revision_of(contents),
+    size: contents.size,
+    bytes: copy contents[..size],
+  }
+}
+
 pub fn Caller.request(self, topics: [Text]) -> Text {
   var lines = topics.map(name => "want {name}")
   for name, held in @shown { lines.push("have {name} {held.revision}") }

@@ -17,11 +17,15 @@ fn with_server(files: [(Str, [u8])], scenario: fn()) {
 }
 
 // Sends a request on a new connection, and returns all that arrives before the server closes it.
-fn ask(request: [u8], connection: Str = "caller") -> Text {
+fn ask_for_bytes(request: [u8], connection: Str = "caller") -> List<u8> {
   reply = write_bytes_until(connection, request, 5s, _ => false)
   expect reply.is_closed()
   close(connection)
-  reply.bytes().utf8_lossy()
+  copy reply.bytes()
+}
+
+fn ask(request: [u8], connection: Str = "caller") -> Text {
+  ask_for_bytes(request, connection).utf8_lossy()
 }
 
 // Returns what the server logs as it refuses to start.
@@ -196,6 +200,57 @@ test "the server names every loose end, and doesn't start" {
 test "the server refuses a folder that it couldn't serve in full" {
   expect refusal_to_start([("lore/two words", "x")]).contains("can't be an article's name")
   expect refusal_to_start([]).contains("no such file or folder")
+}
+
+// ## The bytes of a large article
+
+// It isn't text, and a stretch that's taken from the wrong place has the wrong bytes.
+fn varied_bytes(size: Size) -> List<u8> { List.filled_by(size, i => u8(i % 251)) }
+
+test "a download that resumes at any place gets the rest of the same bytes" {
+  atlas = varied_bytes(140_000)
+  with_server([("lore/atlas", atlas)], () => {
+    for size in [0, 1, 60_000, 65_535, 65_536, 65_537, 131_072, 139_999, 140_000] {
+      var caller = Caller.new()
+      caller.keep_start("atlas", atlas, size)
+      caller.receive(ask_for_bytes(caller.request(["atlas"])), (_, _) => {})
+      expect caller.shows("atlas", atlas)
+    }
+  })
+}
+
+test "an edit to any block stops the download there, and nothing that needs it is ready" {
+  (at, pieces) = each(
+    (0, ""),
+    (65_535, ""),
+    (65_536, " @0"),
+    (131_071, " @0"),
+    (131_072, " @0 @65536"),
+    (139_999, " @0 @65536"),
+  )
+  var atlas = copy "x".repeat(140_000).bytes
+  with_server([("lore/atlas", copy atlas), ("lore/harbor", "requires: atlas")], () => {
+    atlas[at] = 'y'
+    write_file("lore/atlas", atlas)
+    expect download(["want harbor"]) == "atlas:{pieces} error unreadable atlas;"
+  })
+}
+
+test "an edit is noticed by a download that resumes partway through its block" {
+  atlas = "x".repeat(140_000)
+  with_server([("lore/atlas", atlas)], () => {
+    write_file("lore/atlas", "{atlas[..80_000]}y{atlas[80_001..]}")
+    expect download(["want atlas", "part atlas {revision_of(atlas)} 70000"])
+      == "atlas: error unreadable atlas;"
+  })
+}
+
+test "bytes that are added after the start aren't sent under the old revision" {
+  with_server([("lore/a", "abc")], () => {
+    before = ask("want a\ngo\n")
+    write_file("lore/a", "abcdef")
+    expect ask("want a\ngo\n") == before
+  })
 }
 
 // ## Several callers, slow ones, and shutting down

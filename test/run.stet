@@ -1,6 +1,7 @@
 // Runs the built server on real sockets and files, with a large encyclopedia. Half of its articles
 // are one circle, the rest are a chain that rests on the circle, and all of them need a large
 // atlas.
+import crc
 import exec
 import io
 import net
@@ -17,13 +18,23 @@ fn requirement_of(article: Int) -> Int {
   if article == 0 { circle_size - 1 } else { article - 1 }
 }
 
+// The bytes `from..to` of the file with this name.
+fn contents_of(name: Str, from: Int, to: Int) -> List<u8> {
+  article = name.to_int() else return List.filled_by(to - from, i => u8((from + i) % 251))
+  copy prose_of(article).bytes[from..to]
+}
+
+fn prose_of(article: Int) -> Text {
+  "requires: atlas {requirement_of(article)}\n{"lore ".repeat(100)}"
+}
+
 // Returns the size of all the files.
 fn write_encyclopedia() -> Int {
   io.make_folders("lore")
-  io.save("lore/atlas", List.filled_by(atlas_size, i => u8(i % 251)), durable: false)
+  io.save("lore/atlas", contents_of("atlas", 0, atlas_size), durable: false)
   var total = atlas_size
   for article in 0..article_count {
-    contents = "requires: atlas {requirement_of(article)}\n{"lore ".repeat(100)}"
+    contents = prose_of(article)
     io.save("lore/{article}", contents, durable: false)
     total += contents.size
   }
@@ -45,7 +56,8 @@ fn Caller.request(self) -> Text {
   "want {topic}\n{lines.join("")}go\n"
 }
 
-// Hangs up once `allowance` more bytes of articles have come. Returns whether it reached the end.
+// Keeps just `allowance` more bytes of articles, which may end partway through a piece, and hangs
+// up. Returns whether it reached the end.
 fn Caller.connect(edit self, port: net.Port, allowance: Int) -> Bool {
   socket = net.connect("127.0.0.1", port)
   var connection = listener.wrap_outgoing(socket.id(), 60s), announced = List<Text>()
@@ -59,12 +71,19 @@ fn Caller.connect(edit self, port: net.Port, allowance: Int) -> Bool {
         if not @held.has(name) { @held[name] = Held { revision, size: number(size) } }
         announced.push(name)
       }
-      ["piece", name, offset, size, _] => {
+      ["piece", name, offset, size, checksum] => {
         edit held = @held.get(name) else panic("{name} wasn't announced")
         if number(offset) != held.received { panic("a piece of {name} is out of place") }
-        _ = connection.read_exact(number(size) + 1)
-        held.received += number(size)
-        @received += number(size)
+        bytes = connection.read_exact(number(size))
+        if connection.read_exact(1) != ['\n'] { panic("a piece of {name} doesn't end its line") }
+        if crc.crc32(0, bytes).hex(8) != checksum { panic("a piece of {name} fails its check") }
+        if bytes != contents_of(name, held.received, held.received + bytes.size) {
+          panic("a piece of {name} has the wrong bytes")
+        }
+
+        kept = min(bytes.size, limit - @received)
+        held.received += kept
+        @received += kept
       }
       ["ready", _] => @show(replace(edit announced, []))
       ["finished", _] => {}
@@ -106,7 +125,7 @@ fn main() {
   // Eight callers download at once, and each keeps losing its connection.
   _ = tasks.map_index(8, i => {
     var caller = Caller {}
-    while not caller.connect(port, (i + 1) << 21) {}
+    while not caller.connect(port, (i + 1) * 2_000_000) {}
     if not caller.shows(topic) { panic("the topic isn't ready") }
     if caller.received != total_size { panic("{caller.received} bytes came, not {total_size}") }
   })
