@@ -19,6 +19,18 @@ pub data Article {
   requires: List<Text>,  // the names of the articles that have to be present before it's shown
 }
 
+// Whether `from..to` is some of the article's bytes, all in one block.
+pub spec fn Article.is_piece(self, from: Int, to: Int) -> Bool {
+  0 <= from < to <= @size and from / block_size == (to - 1) / block_size
+}
+
+// The CRC-32 of a block of a file that has `size` bytes, or had when it was scanned.
+pub spec fn block_checksum(contents: [u8], size: Int, index: Int) -> u32? {
+  start = index * block_size
+  end = min(size, start + block_size)
+  if 0 <= start < end <= contents.size { crc.crc32_of(0, contents[start..end]) } else { none }
+}
+
 // A name has to be one word of a line of the protocol.
 pub fn is_name(text: Str) -> Bool {
   1 <= text.size <= max_name_size

@@ -15,7 +15,11 @@ pub type Step =
 // The group that's being sent.
 data Installment { group: GroupId, members_done: Size = 0, announced: List<ArticleId> = [] }
 
-pub type Download { route: Route, held: Holdings, installment: Installment? = none }
+pub type Download {
+  pub readonly route: Route,
+  pub readonly held: Holdings,
+  installment: Installment? = none,
+}
   claim @held.articles.size == @route.groups.requires.size
 
   // **Background.** A ready article is whole, and everything that it requires is ready too.
@@ -103,6 +107,9 @@ pub fn Download.next(edit self) -> Step {
       @held.size_held(article) == before
     }
   }
+
+  // **Checked pieces.** A piece lies within its article, and within one block of it.
+  claim if result is :piece(article, from, to) { @held.articles[article].is_piece(from, to) }
 
   // **Most wanted first.** What's sent is for the first topic that isn't ready.
   claim if result is :announce(article) | :piece(article, _, _) {

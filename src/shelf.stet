@@ -1,7 +1,7 @@
 // Reads the encyclopedia's folder. The articles' bytes stay on disk until a caller needs them.
 import error
 import io
-import ./article { Article, Scanner, block_size, checksum, is_name }
+import ./article { Article, Scanner, block_checksum, block_size, checksum, is_name }
 
 // Describes every file in the folder and below it, apart from hidden ones such as .git.
 pub fn scan(folder: Path) -> List<Article> {
@@ -24,6 +24,20 @@ fn is_hidden(path: Str) -> Bool { path.starts_with(".") or path.contains("/.") }
 // Returns the bytes `from..to` of an article, which have to lie in one block. Fails with :changed
 // if that block is no longer what `scan` saw, since it would then belong to another revision.
 pub fn read_piece(folder: Path, article: Article, from: Size, to: Size) -> List<u8> fails io.Error {
+  proved require article.is_piece(from, to)
+  claim never uses files except [files.read]
+
+  // **The right bytes.** They're the file's, from a block that still has its checksum.
+  claim every contents: List<u8> {
+    if succeeds
+        and folder.inside(article.name) is some(file)
+        and io.holds(file.display(), contents) {
+      spec block = from / block_size
+      block_checksum(contents, article.size, block) == article.checksums[block]
+        and result == contents[from..to]
+    }
+  }
+
   path = folder.inside(article.name) else panic("the name came from this folder")
   index = from / block_size
   start = index * block_size

@@ -63,6 +63,8 @@ fn fill_batch(
   catalog: Catalog,
   folder: Path,
 ) -> Bool {
+  proved require download.held.articles == catalog.articles
+
   for _ in 0..max_batch_steps {
     step = download.next()
     batch.extend(encode(step, catalog, folder))
@@ -103,6 +105,10 @@ fn Request.want(edit self, name: Str, catalog: Catalog) {
 }
 
 fn encode(step: Step, catalog: Catalog, folder: Path) -> List<u8> {
+  proved require if step is :piece(id, from, to) {
+    id < catalog.articles.size and catalog.articles[id].is_piece(from, to)
+  }
+
   match step {
     :announce(id) => protocol.article_line(catalog.articles[id]).into_bytes()
     :piece(id, from, to) => {
