@@ -39,32 +39,64 @@ pub fn is_name(text: Str) -> Bool {
 
 pub fn checksum(bytes: [u8]) -> u32 { crc.crc32(0, bytes) }
 
+// Whether the article has the size, revision and checksums of a file with these contents.
+pub spec fn Article.describes(self, contents: [u8]) -> Bool {
+  @size == contents.size
+    and sha256.sha256_of(contents).be64(0) == @revision
+    and are_checksums_of(@checksums, contents)
+}
+
+pub spec fn are_checksums_of(checksums: [u32], contents: [u8]) -> Bool {
+  checksums.size == (contents.size + block_size - 1) / block_size
+    and every index, sum in checksums { block_checksum(contents, contents.size, index) == sum }
+}
+
 // Describes a file as its bytes are read, so that a large one needn't fit in memory.
 pub type Scanner {
   hash: Sha256 = Sha256.new(),
   size: Size = 0,
   checksums: List<u32> = [],
   finder: requirements.Finder = requirements.Finder.new(),
+  pub readonly contents: ProofOnly<List<u8>> = proof_only([]),  // all that it has been given
+}
+  claim @size == @contents.size and @hash.has_input(@contents)
+  claim are_checksums_of(@checksums, @contents)
+
+pub fn Scanner.new() -> Scanner {
+  claim result.contents.size == 0
+
+  Scanner {}
 }
 
-pub fn Scanner.new() -> Scanner { Scanner {} }
-
 pub fn Scanner.add(edit self, chunk: [u8]) {
+  claim @contents == old @contents + chunk
+
+  spec before = @hash
   @hash.add(chunk)
+  proof @hash.add_appends_input(before, @contents, chunk)
   @finder.add(chunk)
 
   var rest = chunk
   while not rest.is_empty() {
+    invariant @contents + rest == old @contents + chunk and @size == @contents.size
+    invariant are_checksums_of(@checksums, @contents)
+
+    spec earlier = @contents[@size / block_size * block_size..]
     if @size % block_size == 0 { @checksums.push(0) }
     part = rest.first_items(block_size - @size % block_size)
     edit sum = @checksums[@size / block_size]
     sum = crc.crc32(sum, part)
+    proof crc.crc32_of_concatenation(0, earlier, part)
+    @contents = proof_only(@contents + part)
     @size += part.size
     rest = rest[part.size..]
   }
 }
 
 pub fn Scanner.finish(take self, name: Str) -> Article {
+  claim result.name == name and result.describes(old @contents)
+
+  proof @hash.digest_matches_spec(@contents)
   revision = @hash.digest().be64(0) else panic("a digest has 32 bytes")
   Article { name, revision, size: @size, checksums: take @checksums, requires: @finder.finish() }
 }

@@ -1,6 +1,7 @@
 // Reads the encyclopedia's folder. The articles' bytes stay on disk until a caller needs them.
 import error
 import io
+import system
 import ./article { Article, Scanner, block_checksum, block_size, checksum, is_name }
 
 // Describes every file in the folder and below it, apart from hidden ones such as .git.
@@ -11,12 +12,34 @@ pub fn scan(folder: Path) -> List<Article> {
     if entry.stat.kind is not :file { fail error.other("{entry.name} isn't a plain file") }
     if not is_name(entry.name) { fail error.other("{entry.name} can't be an article's name") }
 
-    var scanner = Scanner.new()
-    io.open(entry.path).read_with(chunk => scanner.add(chunk))
-    articles.push(scanner.finish(entry.name))
+    articles.push(scan_file(entry.path, entry.name))
   }
 
   articles
+}
+
+fn scan_file(path: Path, name: Str) -> Article {
+  claim never uses files except [files.read]
+  claim every contents: List<u8> {
+    if succeeds and io.holds(path.display(), contents) {
+      result.name == name and result.describes(contents)
+    }
+  }
+
+  var input = io.reader(path), scanner = Scanner.new()
+  while input.fill(1) > 0 {
+    invariant input.name == path.display() and input.end == system.no_limit
+    invariant every contents: List<u8> {
+      if io.holds(path.display(), contents) {
+        input.position() <= contents.size and scanner.contents == contents[..input.position()]
+      }
+    }
+
+    scanner.add(input.buffered())
+    input.skip(input.buffered().size)
+  }
+
+  scanner.finish(name)
 }
 
 fn is_hidden(path: Str) -> Bool { path.starts_with(".") or path.contains("/.") }
