@@ -323,6 +323,18 @@ test "a request that's never completed gets nothing but a timeout" {
   })
 }
 
+test "a caller who reads nothing for a minute is cut off, without being told that it's done" {
+  with_server([("lore/atlas", "x".repeat(1 << 20))], () => {
+    (pause, is_served) = each((50s, true), (70s, false))
+    slow = stall("want atlas\ngo\n")
+    wait(pause)
+
+    var reply = List<u8>()
+    while (slow.next() catch _ { none }) is some(chunk) { reply.extend(chunk) }
+    expect reply.contains("ready") == is_served and reply.contains("end\n") == is_served
+  })
+}
+
 // ## Generated encyclopedias, whose articles are named by their numbers
 
 fn contents_of(links: [(Id, Id)], article: Int) -> Text {

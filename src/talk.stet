@@ -129,6 +129,9 @@ fn encode(step: Step, catalog: Catalog, folder: Path) -> List<u8> {
 
 // The listener calls this whenever a connection ends, unless handle_connection returned normally.
 pub fn send_goodbye(socket: net.Conn, reason: listener.EndReason) {
+  // A caller that's turned away or cut off is never told that it has anything.
+  claim before Net.write(_, bytes) { bytes.starts_with("error ") }
+
   match reason {
     :full => _ = Net.write(socket, "error busy\n")
     :too_long => _ = Net.write(socket, "error bad-line\n")
