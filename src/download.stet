@@ -48,6 +48,20 @@ spec fn Download.announced(self) -> [ArticleId] {
   if @installment is some(installment) { installment.announced } else { [] }
 }
 
+// What's left to do: topics and groups, then members of the current group, and then the current
+// member's announcement and bytes. A part only grows when an earlier one shrinks.
+pub spec fn Download.work_left(self) -> (Int, Int, Int) {
+  claim result.0 >= 0 and result.1 >= 0 and result.2 >= 0
+
+  stops = @route.stops_left()
+  installment = @installment else return (stops, 0, 0)
+  members = @route.groups.members[installment.group]
+  member = members.get(installment.members_done) else return (stops, 1, 0)
+  announcements = if installment.announced.last() == member { 0 } else { 1 }
+  bytes = @held.articles[member].size - @held.size_held(member)
+  (stops, 1 + members.size - installment.members_done, announcements + bytes)
+}
+
 spec fn Installment.is_on_track(self, members: [ArticleId], held: Holdings) -> Bool {
   @members_done <= members.size
     and (every article in @announced { members.has(article) and held.bytes.has(article) })
@@ -67,6 +81,7 @@ pub proof fn circle_is_ready_together(download: Download, chain: [ArticleId]) {
 pub fn Download.new(groups: Groups, take topics: List<ArticleId>, take held: Holdings) -> Download {
   require held.articles.size == groups.requires.size
   claim result.route.groups == groups and result.route.topics == old topics
+  claim result.route.finished_count == 0 and result.announced().size == 0
   claim identical(result.held, old held)
     and every article: ArticleId { not result.is_ready(article) }
 
@@ -122,6 +137,20 @@ pub fn Download.next(edit self) -> Step {
   claim if result is :end {
     every topic in @route.topics { @is_ready(topic) }
   }
+
+  // **Each topic in its turn.** It gets one `finished`, and `end` comes after the last.
+  claim match result {
+    :finished(topic) => topic == @route.topics[old @route.finished_count]
+      and @route.finished_count == old @route.finished_count + 1
+    else => @route.finished_count == old @route.finished_count
+  }
+
+  claim (result is :end) == (old @route.finished_count == @route.topics.size)
+
+  // **Progress.** Every other step, even a pass, leaves less to do. So `end` has to come.
+  claim result is :end or @work_left() < (old self).work_left()
+  claim terminates
+  claim never panics
 
   edit installment = @installment else {
     return match @route.next() {

@@ -7,6 +7,8 @@ pub type Stop = group(GroupId) | finished(topic: ArticleId) | end
 // A group that's waiting for its needs, of which the first `needs_met` have been given.
 data Visit { group: GroupId, needs_met: Size = 0 }
 
+spec fn Visit.needs_left(self, groups: Groups) -> Int { groups.needs[@group].size - @needs_met }
+
 pub type Route {
   pub readonly groups: read Groups,
   pub readonly topics: List<ArticleId>,  // most wanted first
@@ -45,6 +47,13 @@ pub spec fn Route.is_due(self, group: Int) -> Bool {
     and @groups.is_background(group, @groups.group_of[@topics[@finished_count]])
 }
 
+// The topics that aren't finished, and the groups that might still be given.
+pub spec fn Route.stops_left(self) -> Int {
+  @topics.size
+    - @finished_count
+    + range_list(0, @groups.needs.size).count(group => not @given.has(group))
+}
+
 pub fn Route.new(groups: Groups, take topics: List<ArticleId>) -> Route {
   require topics.all(topic => topic < groups.group_of.size)
   claim result.groups == groups and result.topics == old topics
@@ -69,6 +78,14 @@ pub fn Route.next(edit self) -> Stop {
     :end => @finished_count == old @finished_count and @finished_count == @topics.size
   }
 
+  claim if result is :end {
+    @stops_left() == (old self).stops_left()
+  } else {
+    @stops_left() < (old self).stops_left()
+  }
+
+  claim terminates
+
   topic = @topics.get(@finished_count) else return :end
   goal = @groups.group_of[topic]
   if @given.has(goal) {
@@ -80,6 +97,9 @@ pub fn Route.next(edit self) -> Stop {
   loop {
     invariant is_path(@path, @groups, @given, goal)
 
+    // The search goes down to a group with a lower number, or on to the next need.
+    decreases (@path[@path.size - 1].group, @path[@path.size - 1].needs_left(@groups))
+
     last = @path.size - 1
     Visit { group, needs_met } = @path[last]
     match @groups.needs[group].get(needs_met) {
@@ -88,6 +108,12 @@ pub fn Route.next(edit self) -> Stop {
       none => {
         @path.truncate(last)
         @given.add(group)
+        proof count_differs_at(
+          range_list(0, @groups.needs.size),
+          group,
+          other => not (old @given).has(other),
+          other => not @given.has(other),
+        )
         return :group(group)
       }
     }
