@@ -65,6 +65,12 @@ pub spec fn Download.work_left(self) -> (Int, Int, Int) {
 spec fn Installment.is_on_track(self, members: [ArticleId], held: Holdings) -> Bool {
   @members_done <= members.size
     and (every article in @announced { members.has(article) and held.bytes.has(article) })
+    and (every i in @members_done + 1..members.size { not @announced.has(members[i]) })
+    and (if members.get(@members_done) is some(member) and @announced.has(member) {
+      @announced.last() == member
+    } else {
+      true
+    })
     and every i in 0..@members_done {
       held.is_whole(members[i]) and (held.shown.has(members[i]) or @announced.has(members[i]))
     }
@@ -97,6 +103,7 @@ pub fn Download.next(edit self) -> Step {
   claim match result {
     :announce(article) => @announced() == (old self).announced() + [article]
     :ready(articles) => articles == (old self).announced()
+      and articles.size > 0
       and @announced().size == 0
       and every article in articles { @is_ready(article) }
     else => @announced() == (old self).announced()
@@ -113,11 +120,20 @@ pub fn Download.next(edit self) -> Step {
   }
 
   // **Nothing twice.** A piece begins where the caller's bytes end, and only pieces add to them.
-  claim if result is :announce(article) { not @held.shown.has(article) }
+  // An article is announced at most once, and its pieces come straight after that.
+  claim if result is :announce(article) {
+    not @held.shown.has(article)
+      and not (old self).announced().has(article)
+      and not (old self).is_ready(article)
+  }
+
   claim every article: ArticleId {
     spec before = (old @held).size_held(article)
     if result is :piece(sent, from, to) and sent == article {
-      from == before and from < to and @held.size_held(article) == to and @announced().has(article)
+      from == before
+        and from < to
+        and @held.size_held(article) == to
+        and @announced().last() == article
     } else {
       @held.size_held(article) == before
     }

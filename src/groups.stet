@@ -16,6 +16,7 @@ pub type Groups {
 }
   claim @group_of.size == @requires.size and @needs.size == @members.size
   claim lists_members(@members, @group_of)
+  claim every articles in @members { is_rising(articles) }
   claim lists_needs(@needs, @requires, @group_of)
 
 // Each article is a member of its own group, and of no other.
@@ -24,6 +25,13 @@ pub spec fn lists_members(members: [List<ArticleId>], group_of: [GroupId]) -> Bo
     and every group, articles in members {
       every article in articles { group_of.get(article) == group }
     }
+}
+
+// Whether these articles are in the catalog's order, and so none of them comes twice.
+pub spec fn is_rising(articles: [ArticleId]) -> Bool {
+  every i in 0..articles.size {
+    every j in 0..i { articles[j] < articles[i] }
+  }
 }
 
 // A group needs just the other groups that its members refer to, and they all have lower numbers.
@@ -120,9 +128,16 @@ pub fn Groups.new(take requires: List<List<ArticleId>>) -> Groups {
 
 fn list_members(group_of: [GroupId], group_count: Size) -> List<List<ArticleId>> {
   claim result.size == group_count and lists_members(result, group_of)
+  claim every articles in result { is_rising(articles) }
 
   var members = List.filled(group_count, List<ArticleId>())
-  for article, group in group_of { members[group].push(article) }
+  for article, group in group_of {
+    invariant every articles in members {
+      is_rising(articles) and every member in articles { member < article }
+    }
+
+    members[group].push(article)
+  }
 
   members
 }
