@@ -148,6 +148,7 @@ test "an unknown topic is reported, and the others are still sent" {
     expect download(["want atlantis", "want map", "want atlantis"])
       == "unknown atlantis; map: @0 ready 1; finished map; end;"
     expect download(List.filled_by(1000, i => "want {i}")).ends_with("unknown 999; end;")
+    expect download(List.filled_by(1001, i => "want {i % 1000}")).ends_with("unknown 999; end;")
     expect download(List.filled_by(1001, i => "want {i}")) == "error too-many-unknown;"
   })
 }

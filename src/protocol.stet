@@ -10,6 +10,9 @@ pub type Command =
   | part(name: Str, Revision, size: Size)
   | go
 
+// The caller is sent `error` and this reason, and the connection is closed.
+pub data Refusal { reason: Text }
+
 pub fn parse_command(line: [u8]) -> Command? {
   match (try line.utf8()).words().list() {
     ["want", name] if is_name(name) => :want(name)
@@ -19,6 +22,12 @@ pub fn parse_command(line: [u8]) -> Command? {
     ["go"] => :go
     else => none
   }
+}
+
+// What a line means. One that's too long is never read.
+pub spec fn command_of(line: [u8]) -> Command? {
+  opaque
+  if line.size <= max_line_size { parse_command(line) } else { none }
 }
 
 fn parse_revision(word: Str) -> Revision? {

@@ -4,13 +4,9 @@ import tasks
 import server/listener { Connection }
 import ./catalog { Catalog }
 import ./download { Download, Step }
-import ./groups { ArticleId }
-import ./holdings { Holdings }
-import ./protocol
+import ./protocol { Refusal, command_of }
+import ./request { Request, are_holdings_in, topics_in }
 import ./shelf
-
-// The rest of a request is bounded by the size of the catalog, however many lines it has.
-const max_unknown_topics = 1000
 
 // Messages are sent in batches, and other callers get their turn after each.
 const full_batch_size = 64 << 10
@@ -26,22 +22,21 @@ pub fn options(catalog: Catalog) -> listener.Options {
   }
 }
 
-// The caller is sent `error` and this reason, and the connection is closed.
-data Refusal { reason: Text }
-
-data Request {
-  topics: Set<ArticleId> = Set(),  // most wanted first
-  unknown: Set<Text> = Set(),      // topics that no article is named for
-  held: Holdings,
-}
-
 pub fn handle_connection(edit connection: Connection, catalog: Catalog, folder: Path) {
+  // **The request.** A download starts from just what the caller's lines say, up to its `go`.
+  claim before Download.new(groups, topics, held) {
+    groups == catalog.groups
+      and command_of(lines_read().last() else []) == :go
+      and topics == topics_in(lines_read(), catalog)
+      and are_holdings_in(held, lines_read(), catalog)
+  }
+
   var batch = List<u8>()
   {
-    Request { topics, unknown, held } = read_request(edit connection, catalog)
-    for name in unknown { batch.extend("unknown {name}\n") }
+    request = read_request(edit connection, catalog)
+    for name in request.unknown { batch.extend("unknown {name}\n") }
 
-    var download = Download.new(catalog.groups, topics.keys(), held)
+    var download = request.into_download()
     while not fill_batch(edit batch, edit download, catalog, folder) {
       connection.send(batch)
       batch.clear()
@@ -78,31 +73,21 @@ fn fill_batch(
 fn read_request(edit connection: Connection, catalog: Catalog) -> Request {
   from catalog
 
-  var request = Request { held: Holdings.new(catalog.articles) }
+  claim if succeeds {
+    identical(result.catalog, catalog) and result.lines == lines_read()
+  }
+
+  var request = Request.new(catalog)
   connection.mark_idle()
   loop {
-    line = connection.read_line(protocol.max_line_size)
+    invariant identical(request.catalog, catalog) and request.lines == lines_read()
 
-    // A caller may hold articles that have since been removed.
-    match protocol.parse_command(line) else fail Refusal { reason: "bad-line" } {
-      :want(name) => request.want(name, catalog)
-      :have(name, revision) => request.held.note_shown(catalog.find(name) else continue, revision)
-      :part(name, revision, size) => {
-        id = catalog.find(name) else continue
-        request.held.note_part(id, revision, size) catch _ {
-          fail Refusal { reason: "oversized {name}" }
-        }
-      }
-      :go => return request
-    }
+    if request.add(connection.read_line(protocol.max_line_size)) { return request }
   }
 }
 
-// A topic that has been removed mustn't keep a caller who reconnects from finishing the others.
-fn Request.want(edit self, name: Str, catalog: Catalog) {
-  if catalog.find(name) is some(id) { @topics.add(id) } else { @unknown.add(name) }
-  if @unknown.size > max_unknown_topics { fail Refusal { reason: "too-many-unknown" } }
-}
+// All the lines that have been read from the connection so far.
+spec fn lines_read() -> [List<u8>] { Connection.read_line.calls.map(call => call.result else []) }
 
 fn encode(step: Step, catalog: Catalog, folder: Path) -> List<u8> {
   proved require if step is :piece(id, from, to) {

@@ -1,0 +1,118 @@
+// What a caller wants and holds, gathered from the lines of its request.
+import ./catalog { Catalog }
+import ./download { Download }
+import ./groups { ArticleId }
+import ./holdings { Holdings }
+import ./protocol { Refusal, command_of, max_line_size, parse_command }
+
+// The rest of a request is bounded by the size of the catalog, however many lines it has.
+const max_unknown_topics = 1000
+
+pub type Request {
+  pub readonly catalog: read Catalog,
+  pub readonly topics: Set<ArticleId> = Set(),  // most wanted first
+  pub readonly unknown: Set<Text> = Set(),      // topics that no article is named for
+  pub readonly held: Holdings,
+  pub readonly lines: ProofOnly<List<List<u8>>> = proof_only([]),  // those that it has accepted
+}
+  claim @topics.keys() == topics_in(@lines, @catalog)
+  claim are_holdings_in(@held, @lines, @catalog)
+  claim every name: Text {
+    @unknown.has(name)
+      == (@catalog.find(name) is none and any line in @lines { command_of(line) == :want(name) })
+  }
+
+// The articles that the `want` lines name, each in the place of its first line.
+pub spec fn topics_in(lines: [List<u8>], catalog: Catalog) -> [ArticleId] {
+  line = lines.last() else return []
+  earlier = topics_in(lines[..lines.size - 1], catalog)
+  some(:want(name)) = command_of(line) else return earlier
+  id = catalog.find(name) else return earlier
+  if earlier.has(id) { earlier } else { earlier + [id] }
+}
+
+// Whether the holdings are all that the lines say of the current revisions, and nothing more.
+pub spec fn are_holdings_in(held: Holdings, lines: [List<u8>], catalog: Catalog) -> Bool {
+  held.articles == catalog.articles and every id in 0..catalog.articles.size {
+    held.shown.has(id) == (any line in lines { says_shown(line, catalog, id) })
+      and held.size_held(id) == most_held(lines, catalog, id)
+  }
+}
+
+pub spec fn says_shown(line: List<u8>, catalog: Catalog, id: Int) -> Bool {
+  command_of(line) is some(:have(name, revision))
+    and catalog.find(name) is some(found)
+    and found == id
+    and revision == catalog.articles[found].revision
+}
+
+// The most bytes of an article's current revision that any one line says the caller has.
+pub spec fn most_held(lines: [List<u8>], catalog: Catalog, id: Int) -> Int {
+  line = lines.last() else return 0
+  max(most_held(lines[..lines.size - 1], catalog, id), says_held(line, catalog, id))
+}
+
+pub spec fn says_held(line: List<u8>, catalog: Catalog, id: Int) -> Int {
+  article = catalog.articles.get(id) else return 0
+  match command_of(line) {
+    some(:have(name, revision)) if catalog.find(name) == id and revision == article.revision =>
+      article.size
+    some(:part(name, revision, size))
+      if catalog.find(name) == id and revision == article.revision => size
+    else => 0
+  }
+}
+
+pub fn Request.new(catalog: Catalog) -> Request {
+  claim identical(result.catalog, catalog) and result.lines.size == 0
+
+  Request { catalog, held: Holdings.new(catalog.articles) }
+}
+
+// Takes in the request's next line, and returns true if that's its last.
+pub fn Request.add(edit self, line: List<u8>) -> Bool fails Refusal {
+  proved require line.size <= max_line_size
+  claim identical(@catalog, old @catalog)
+  claim if succeeds {
+    @lines == old @lines + [line] and result == (command_of(line) == :go)
+  }
+
+  // Nothing is refused without one of the protocol's reasons.
+  claim fails == match command_of(line) {
+    none => true
+    some(:want(name)) => @catalog.find(name) is none
+      and not (old @unknown).has(name)
+      and old @unknown.size >= max_unknown_topics
+    some(:part(name, revision, size)) => @catalog.find(name) is some(id)
+      and revision == @catalog.articles[id].revision
+      and size > @catalog.articles[id].size
+    some(:have(_, _) | :go) => false
+  }
+
+  // A caller may hold articles that have since been removed.
+  command = parse_command(line) else fail Refusal { reason: "bad-line" }
+  match command {
+    :want(name) => {
+      // A topic that has been removed mustn't keep a caller from finishing the others.
+      if @catalog.find(name) is some(id) {
+        @topics.add(id)
+      } else if @unknown.size < max_unknown_topics or @unknown.has(name) {
+        @unknown.add(name)
+      } else {
+        fail Refusal { reason: "too-many-unknown" }
+      }
+    }
+    :have(name, revision) => if @catalog.find(name) is some(id) { @held.note_shown(id, revision) }
+    :part(name, revision, size) => if @catalog.find(name) is some(id) {
+      @held.note_part(id, revision, size) catch _ { fail Refusal { reason: "oversized {name}" } }
+    }
+    :go => {}
+  }
+
+  @lines = proof_only(@lines + [line])
+  command is :go
+}
+
+pub fn Request.into_download(take self) -> Download {
+  Download.new(@catalog.groups, @topics.keys(), take @held)
+}
