@@ -14,6 +14,8 @@ pub type Command =
 pub data Refusal { reason: Text }
 
 pub fn parse_command(line: [u8]) -> Command? {
+  claim if result is some(command) { spells(line.word_list(), command) }
+
   match (try line.utf8()).words().list() {
     ["want", name] if is_name(name) => :want(name)
     ["have", name, revision] if is_name(name) => :have(name, try parse_revision(revision))
@@ -22,6 +24,27 @@ pub fn parse_command(line: [u8]) -> Command? {
     ["go"] => :go
     else => none
   }
+}
+
+// Whether these words are the command, as README.md's table gives it.
+pub spec fn spells(words: [[u8]], command: Command) -> Bool {
+  match command {
+    :want(name) => words.size == 2 and words[0] == "want" and words[1] == name
+    :have(name, revision) => words.size == 3
+      and words[0] == "have"
+      and words[1] == name
+      and spells_revision(words[2], revision)
+    :part(name, revision, size) => words.size == 4
+      and words[0] == "part"
+      and words[1] == name
+      and spells_revision(words[2], revision)
+      and value_of_digits(words[3], 10) == size
+    :go => words.size == 1 and words[0] == "go"
+  }
+}
+
+pub spec fn spells_revision(word: [u8], revision: Revision) -> Bool {
+  word.size == 16 and codec.hex_decoded(word)?.be64(0) == revision
 }
 
 // What a line means. One that's too long is never read.
