@@ -31,6 +31,9 @@ pub fn handle_connection(edit connection: Connection, catalog: Catalog, folder: 
       and are_holdings_in(held, lines_read(), catalog)
   }
 
+  // **No gaps.** The download doesn't go on past a piece that couldn't be read.
+  claim before Download.next(_) { shelf.read_piece never failed }
+
   var batch = List<u8>()
   {
     request = read_request(edit connection, catalog)
@@ -60,7 +63,17 @@ fn fill_batch(
 ) -> Bool {
   proved require download.held.articles == catalog.articles
 
+  // Each step is written once, in order, and before the next is taken.
+  claim before encode(step, _, _) { last Download.next returned taken and taken == step }
+  claim encode.calls.size == Download.next.calls.size or fails
+  claim batch == old batch + bytes_encoded()
+  claim if succeeds { result == (last Download.next returned :end) }
+
   for _ in 0..max_batch_steps {
+    invariant encode.calls.size == Download.next.calls.size
+    invariant batch == old batch + bytes_encoded()
+    invariant not (last Download.next returned :end)
+
     step = download.next()
     batch.extend(encode(step, catalog, folder))
     if step is :end { return true }
@@ -69,6 +82,8 @@ fn fill_batch(
 
   false
 }
+
+spec fn bytes_encoded() -> [u8] { encode.calls.flat_map(call => call.result else []) }
 
 fn read_request(edit connection: Connection, catalog: Catalog) -> Request {
   from catalog
@@ -92,6 +107,28 @@ spec fn lines_read() -> [List<u8>] { Connection.read_line.calls.map(call => call
 fn encode(step: Step, catalog: Catalog, folder: Path) -> List<u8> {
   proved require if step is :piece(id, from, to) {
     id < catalog.articles.size and catalog.articles[id].is_piece(from, to)
+  }
+
+  // A piece goes out under the name and offset that it was read from.
+  claim if succeeds and step is :piece(id, from, to) {
+    any shelf.read_piece(_, article, start, end) returned bytes {
+      article == catalog.articles[id]
+        and start == from
+        and end == to
+        and result == protocol.piece(article, from, bytes)
+    }
+  }
+
+  // Only the download's end is written as `end`, and likewise for the other markers.
+  claim if succeeds {
+    match step {
+      :announce(id) => result == protocol.article_line(catalog.articles[id]).bytes
+      :piece(_, _, _) => result.starts_with("piece ")
+      :ready(articles) => result == "ready {articles.size}\n".bytes
+      :finished(topic) => result == "finished {catalog.articles[topic].name}\n".bytes
+      :end => result == "end\n".bytes
+      :pass => result.size == 0
+    }
   }
 
   match step {
