@@ -3,6 +3,9 @@
 const keyword = "requires:"
 const byte_order_mark = "\u{feff}"
 
+// A text editor shows a CR by itself as the end of a line too.
+const line_ends = ascii_set("\r\n")
+
 pub type Finder {
   names: Set<Text> = Set(),
   line: List<u8>? = some([]),  // the current line so far, or none once it's known to be prose
@@ -14,7 +17,7 @@ pub fn Finder.new() -> Finder { Finder {} }
 pub fn Finder.add(edit self, chunk: [u8]) {
   var rest = chunk
   loop {
-    (part, after) = rest.cut('\n')
+    (part, after) = rest.cut_in(line_ends)
     if edit @line is some(line) {
       line.extend(part)
       if is_prose(line) { @line = none }

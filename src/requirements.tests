@@ -20,3 +20,39 @@ test "prose lists no requirements" {
 test "a requirement is found after any bytes" (before: [u8]) {
   expect names_in(concat([before, "\nrequires: zz"])).words().has("zz")
 }
+
+// Generated files are made of these, so that they often come close to having a requirement.
+table Scrap   | text: Str {
+  keyword     | "requires:"
+  capitalized | "Requires:"
+  stem        | "requires"
+  name        | "a"
+  long_name   | "people/Éowyn"
+  space       | " "
+  tab         | "\t"
+  line_feed   | "\n"
+  both_ends   | "\r\n"
+  bare_return | "\r"
+  mark        | "\u{feff}"
+}
+
+// A slow, plain way to find the names, with the whole file in hand.
+fn plain_names_in(text: Str) -> Text {
+  var names = List<Text>()
+  for line in text.replace("\r", "\n").split('\n') {
+    (head, rest) = line.trim_prefix("\u{feff}").cut(':')
+    if head.trim_start().lower_ascii() != "requires" { continue }
+    for name in (rest else "").words() { names.push_unique(name) }
+  }
+
+  names.join(" ")
+}
+
+test "the names are those that a plain reading finds" (scraps: [Scrap]) {
+  text = scraps.map(scrap => scrap.text).join("")
+  expect names_in(text) == plain_names_in(text)
+}
+
+test "a line that ends in CR alone doesn't hide a requirement" {
+  expect names_in("# Isolde\rrequires: a\rShe rules.\r") == "a"
+}
