@@ -19,3 +19,9 @@ test "two articles share a group exactly when they're in a circle" (links: [(Id,
 }
 
 test "an empty encyclopedia has no groups" { expect Groups.new([]).members == [] }
+
+test "an index and the thousand articles that refer back to it are one group" {
+  var requires: List<List<ArticleId>> = [List.filled_by(1000, i => ArticleId(i + 1))]
+  requires.grow_by(1000, [0])
+  expect Groups.new(requires).members.size == 1
+}

@@ -143,6 +143,23 @@ test "a large article resumes partway through a block, and an empty one has no p
   })
 }
 
+test "an index that requires a thousand articles on one line comes after them all" {
+  names = List.filled_by(1000, i => "people/{i}")
+  var files: List<(Text, Text)> = [("lore/index", "requires: {names.join(" ")}")]
+  for name in names { files.push(("lore/{name}", "")) }
+  with_server(files.map(file => (file.0[..], file.1.bytes)), () => {
+    expect download(["want index"])
+      == "{names.map(name => "{name}: ready 1; ").join("")}index: @0 ready 1; finished index; end;"
+  })
+}
+
+test "names that differ only in case or in how an accent is written are different articles" {
+  with_server([("lore/Éa", "requires: éa"), ("lore/éa", "abc")], () => {
+    expect download(["want Éa", "want ÉA", "want E\u{301}a"])
+      == "unknown ÉA; unknown E\u{301}a; éa: @0 ready 1; Éa: @0 ready 1; finished Éa; end;"
+  })
+}
+
 test "an unknown topic is reported, and the others are still sent" {
   with_server(world, () => {
     expect download(["want atlantis", "want map", "want atlantis"])

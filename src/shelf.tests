@@ -55,6 +55,6 @@ test "the limit on a name counts its folders" {
 }
 
 test "a requirement is found far into a large file" {
-  put("lore/atlas", "{"x".repeat(each(4090, 65_530, 200_000))}\nrequires: legend")
+  put("lore/atlas", "{"x".repeat(each(4090, 65_530, 3_000_000))}\nrequires: legend")
   expect scan("lore")[0].requires == ["legend"]
 }
