@@ -96,7 +96,6 @@ pub fn Scanner.add(edit self, chunk: [u8]) {
 pub fn Scanner.finish(take self, name: Str) -> Article {
   claim result.name == name and result.describes(old @contents)
 
-  proof @hash.digest_matches_spec(@contents)
   revision = @hash.digest().be64(0) else panic("a digest has 32 bytes")
   Article { name, revision, size: @size, checksums: take @checksums, requires: @finder.finish() }
 }

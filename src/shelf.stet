@@ -28,7 +28,6 @@ fn scan_file(path: Path, name: Str) -> Article {
 
   var input = io.reader(path), scanner = Scanner.new()
   while input.fill(1) > 0 {
-    invariant input.name == path.display() and input.end == system.no_limit
     invariant every contents: List<u8> {
       if io.holds(path.display(), contents) {
         input.position() <= contents.size and scanner.contents == contents[..input.position()]
