@@ -154,9 +154,9 @@ test "an index that requires a thousand articles on one line comes after them al
 }
 
 test "names that differ only in case or in how an accent is written are different articles" {
-  with_server([("lore/Éa", "requires: éa"), ("lore/éa", "abc")], () => {
-    expect download(["want Éa", "want ÉA", "want E\u{301}a"])
-      == "unknown ÉA; unknown E\u{301}a; éa: @0 ready 1; Éa: @0 ready 1; finished Éa; end;"
+  with_server([("lore/Ré", "requires: ré"), ("lore/ré", "abc")], () => {
+    expect download(["want Ré", "want RÉ", "want Re\u{301}"])
+      == "unknown RÉ; unknown Re\u{301}; ré: @0 ready 1; Ré: @0 ready 1; finished Ré; end;"
   })
 }
 
