@@ -72,13 +72,34 @@ A caller has three duties:
 Try again later after the reasons `busy`, `stopping` and `timeout`. `unreadable NAME` means that the file can't be read, or has changed since the server started. The rest are faults in the request: `bad-line`, `oversized NAME` for a `part` that's larger than its revision, and `too-many-unknown`.
 
 ## What's proved
-These hold for every encyclopedia and request. They're about the messages that the server chooses (src/download.stet), and take the caller's word for what it holds.
+These hold for every encyclopedia and request. They take the caller's word for what it holds.
+
+**The request** (src/request.stet, src/protocol.stet and src/talk.stet)
+- A download starts from just the topics and holdings of the request's lines, up to `go`. Each topic has the place of its first line, and other revisions count for nothing.
+- A line is only ever taken for the command that its words spell. A command is refused only as `oversized` or `too-many-unknown`, and only for the reasons given above and in NOTES.md. That every well-formed line is recognized is only tested.
+
+**The messages that the server chooses** (src/download.stet)
 - When an article is marked ready, the caller has all of it. Everything that it requires is whole and ready too, and so on all the way down.
 - Articles in a circle of references become ready in the same step. Its marker covers all of them but those that the caller already shows.
-- A piece begins exactly where the caller's bytes of that revision end, and an article that the caller shows at the right revision isn't even announced. Other revisions count for nothing.
+- A piece begins exactly where the caller's bytes of that revision end, and lies within one block of 65,536 bytes. An article is announced at most once, and not at all if the caller shows it at the right revision.
 - All that's sent belongs to the group of the most wanted topic that isn't ready, or to a group that this one depends on.
-- `finished` comes only when its topic is ready, and `end` only when they all are.
+- Each topic gets one `finished`, in order, and only when it's ready. `end` comes only after the last.
+- The choosing can't stall or panic. Every step leaves less to do, so a download that isn't stopped reaches `end`.
 
-The graph library finds the circles. That its groups can be put in order is checked at every start. That a group holds nothing more than one circle is only tested.
+**The bytes** (src/article.stet, src/shelf.stet and src/talk.stet)
+- An article's size, revision and block checksums are those of its file, if that doesn't change while the server reads it at the start.
+- A piece has the file's bytes at its offset, from a block that still has its checksum from the start. The checksum is a CRC-32, so an edit that keeps it isn't noticed. That's about one in four billion, unless it's done on purpose. A caller that hashes the whole article would still see it.
+- Each step is added to the outgoing batch once and in order, as its own kind of message. No step follows a piece that couldn't be read.
+- The last words to a caller that's turned away or timed out can only be an `error`.
 
-The rest is only tested: finding the `requires:` lines, reading requests, writing messages, revisions and checksums, noticing a changed file, shutting down, and that a download comes to an end. The tests include a caller that checks the rules after every message, on generated encyclopedias that are edited between interrupted downloads. test/run.stet runs the built server with 20,000 articles and eight callers that keep hanging up.
+## What's checked as it runs
+The graph library finds the circles. That its groups can be put in order is checked at every start.
+
+## What's only tested
+- Which files are served, under what names, and which are refused.
+- Finding the `requires:` lines, which is compared with a plain version.
+- That a group holds nothing more than one circle. Rule 4 of NOTES.md rests on this.
+- The layout of the `article` and `piece` messages, with the CRC that a piece carries, and the `unknown` lines.
+- Sending the batches, the reason in each `error`, timeouts, shutting down and memory.
+
+The tests include a caller that checks the rules after every message, on generated encyclopedias that are edited between interrupted downloads. test/run.stet runs the built server with 20,000 articles and eight callers that check every byte and keep hanging up. test/largest_request.stet sends it a request that wants and holds 100,000 articles.
