@@ -1,7 +1,6 @@
 // Reads the encyclopedia's folder. The articles' bytes stay on disk until a caller needs them.
 import error
 import io
-import system
 import ./article { Article, Scanner, block_checksum, block_size, checksum, is_name }
 
 // Describes every file in the folder and below it, apart from hidden ones such as .git.

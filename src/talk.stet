@@ -41,6 +41,9 @@ pub fn handle_connection(edit connection: Connection, catalog: Catalog, folder: 
 
     var download = request.into_download()
     while not fill_batch(edit batch, edit download, catalog, folder) {
+      // Without this, the proof that there are no gaps takes a minute.
+      invariant shelf.read_piece never failed
+
       connection.send(batch)
       batch.clear()
 
@@ -65,13 +68,17 @@ fn fill_batch(
 
   // Each step is written once, in order, and before the next is taken.
   claim before encode(step, _, _) { last Download.next returned taken and taken == step }
+  claim before Download.next(_) { encode.calls.size == Download.next.calls.size }
   claim encode.calls.size == Download.next.calls.size or fails
   claim batch == old batch + bytes_encoded()
+  claim before Download.next(_) { shelf.read_piece never failed }
+  claim if succeeds { shelf.read_piece never failed }
   claim if succeeds { result == (last Download.next returned :end) }
 
   for _ in 0..max_batch_steps {
     invariant encode.calls.size == Download.next.calls.size
     invariant batch == old batch + bytes_encoded()
+    invariant shelf.read_piece never failed
     invariant not (last Download.next returned :end)
 
     step = download.next()
@@ -108,6 +115,8 @@ fn encode(step: Step, catalog: Catalog, folder: Path) -> List<u8> {
   proved require if step is :piece(id, from, to) {
     id < catalog.articles.size and catalog.articles[id].is_piece(from, to)
   }
+
+  claim if succeeds { shelf.read_piece never failed }
 
   // A piece goes out under the name and offset that it was read from.
   claim if succeeds and step is :piece(id, from, to) {
