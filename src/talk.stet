@@ -41,7 +41,7 @@ pub fn handle_connection(edit connection: Connection, catalog: Catalog, folder: 
 
     var download = request.into_download()
     while not fill_batch(edit batch, edit download, catalog, folder) {
-      // Without this, the proof that there are no gaps takes a minute.
+      // This keeps the proof that there are no gaps short.
       invariant shelf.read_piece never failed
 
       connection.send(batch)
