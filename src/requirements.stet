@@ -18,6 +18,9 @@ pub fn Finder.add(edit self, chunk: [u8]) {
   var rest = chunk
   loop {
     (part, after) = rest.cut_in(line_ends)
+
+    // Most lines are plainly prose, and needn't be copied.
+    if @line is some(line) and line.is_empty() and is_prose(part) { @line = none }
     if edit @line is some(line) {
       line.extend(part)
       if is_prose(line) { @line = none }
