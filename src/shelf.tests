@@ -58,3 +58,8 @@ test "a requirement is found far into a large file" {
   put("lore/atlas", "{"x".repeat(each(4090, 65_530, 3_000_000))}\nrequires: legend")
   expect scan("lore")[0].requires == ["legend"]
 }
+
+test "a large map that begins with a stretch of one blank byte is read promptly" {
+  put("lore/sea.pgm", "P5 8192 4096 255\n{" ".repeat(32 << 20)}\nrequires: legend")
+  expect scan("lore")[0].requires == ["legend"]
+}
