@@ -56,3 +56,12 @@ test "the names are those that a plain reading finds" (scraps: [Scrap]) {
 test "a line that ends in CR alone doesn't hide a requirement" {
   expect names_in("# Isolde\rrequires: a\rShe rules.\r") == "a"
 }
+
+// A finder that went back over what it has read would run out of time here.
+test "a long run of anything takes no longer for coming in many chunks" {
+  (start, repeated) = (each("", "Title", "requires:"), each(Scrap.all))
+  text = "{start}{repeated.text.repeat(2_000_000 / repeated.text.size)}\nrequires: zz"
+  var finder = Finder.new()
+  for chunk in text.bytes.chunks(50) { finder.add(chunk) }
+  expect finder.finish().has("zz")
+}
