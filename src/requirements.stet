@@ -8,7 +8,10 @@ const line_ends = ascii_set("\r\n")
 
 pub type Finder {
   names: Set<Text> = Set(),
-  line: List<u8>? = some([]),  // the current line so far, or none once it's known to be prose
+
+  // The current line so far, or none once it's known to be prose. Its indent is dropped as it
+  // comes, since in a binary map that can go on for megabytes.
+  line: List<u8>? = some([]),
 }
 
 pub fn Finder.new() -> Finder { Finder {} }
@@ -20,9 +23,10 @@ pub fn Finder.add(edit self, chunk: [u8]) {
     (part, after) = rest.cut_in(line_ends)
 
     // Most lines are plainly prose, and needn't be copied.
-    if @line is some(line) and line.is_empty() and is_prose(part) { @line = none }
+    if @line is some(line) and line.is_empty() and is_prose(without_indent(part)) { @line = none }
     if edit @line is some(line) {
       line.extend(part)
+      line.remove_range(0, line.size - without_indent(line).size)
       if is_prose(line) { @line = none }
     }
 
@@ -43,20 +47,19 @@ fn Finder.end_line(edit self) {
 }
 
 fn without_indent(line: [u8]) -> [u8] {
-  (line.strip_prefix(byte_order_mark) else line).trim_start()
+  var text = line.trim_start()
+  while text.strip_prefix(byte_order_mark) is some(rest) { text = rest.trim_start() }
+  text
 }
 
 // Returns what follows the keyword, if the line begins with it.
 fn listed_names(line: [u8]) -> [u8]? {
-  text = without_indent(line)
-  if text.first_items(keyword.size).equals_no_case_ascii(keyword) {
-    text[keyword.size..]
+  if line.first_items(keyword.size).equals_no_case_ascii(keyword) {
+    line[keyword.size..]
   } else {
     none
   }
 }
 
-// Whether enough of a line has been read to tell that it lists no requirements.
-fn is_prose(line: [u8]) -> Bool {
-  without_indent(line).size >= keyword.size and listed_names(line) is none
-}
+// Whether enough of a line has been read, after its indent, to tell that it lists no requirements.
+fn is_prose(line: [u8]) -> Bool { line.size >= keyword.size and listed_names(line) is none }

@@ -1,3 +1,5 @@
+import unicode
+
 // Tries the text in chunks of several sizes.
 fn names_in(text: [u8]) -> Text {
   var finder = Finder.new()
@@ -40,8 +42,9 @@ table Scrap   | text: Str {
 fn plain_names_in(text: Str) -> Text {
   var names = List<Text>()
   for line in text.replace("\r", "\n").split('\n') {
-    (head, rest) = line.trim_prefix("\u{feff}").cut(':')
-    if head.trim_start().lower_ascii() != "requires" { continue }
+    (head, rest) = line.cut(':')
+    (_, word) = unicode.split_prefix_where(head, c => c is ' ' | '\t' | '\u{feff}')
+    if word.lower_ascii() != "requires" { continue }
     for name in (rest else "").words() { names.push_unique(name) }
   }
 
