@@ -153,6 +153,12 @@ test "an index that requires a thousand articles on one line comes after them al
   })
 }
 
+test "an article whose requirement is indented with no-break spaces comes after its background" {
+  with_server([("lore/harbor", "Harbor\n\u{a0}\u{a0}requires: map"), ("lore/map", "abc")], () => {
+    expect download(["want harbor"]) == "map: @0 ready 1; harbor: @0 ready 1; finished harbor; end;"
+  })
+}
+
 test "names that differ only in case or in how an accent is written are different articles" {
   with_server([("lore/Ré", "requires: ré"), ("lore/ré", "abc")], () => {
     expect download(["want Ré", "want RÉ", "want Re\u{301}"])
