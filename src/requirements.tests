@@ -15,6 +15,12 @@ test "case, indents, CR LF and a byte-order mark don't hide a requirement" {
   expect names_in("\u{feff}Requires: a\r\n \t REQUIRES:b\t c \r\n") == "a b c"
 }
 
+test "any of Unicode's spaces can indent a requirement, and stand between its names" {
+  chars = List.filled_by(0x3001, code => Char.of(u32(code)) else panic("it's below the surrogates"))
+  space = each(chars.filter(c => c.is_space() and c != '\r' and c != '\n'))
+  expect names_in("{space}{space}requires:{space}a{space}b{space}") == "a b"
+}
+
 test "prose lists no requirements" {
   expect names_in("The rite requires: salt\nrequires\nrequires salt\nrequires:\n\n") == ""
 }
@@ -36,6 +42,9 @@ table Scrap   | text: Str {
   both_ends   | "\r\n"
   bare_return | "\r"
   mark        | "\u{feff}"
+  no_break    | "\u{a0}"
+  wide_space  | "\u{3000}"
+  zero_width  | "\u{200b}"
 }
 
 // A slow, plain way to find the names, with the whole file in hand.
@@ -43,9 +52,10 @@ fn plain_names_in(text: Str) -> Text {
   var names = List<Text>()
   for line in text.replace("\r", "\n").split('\n') {
     (head, rest) = line.cut(':')
-    (_, word) = unicode.split_prefix_where(head, c => c is ' ' | '\t' | '\u{feff}')
+    (_, word) =
+      unicode.split_prefix_where(head, c => c.is_space() or unicode.is_default_ignorable(c))
     if word.lower_ascii() != "requires" { continue }
-    for name in (rest else "").words() { names.push_unique(name) }
+    for name in unicode.words(rest else "") { names.push_unique(name) }
   }
 
   names.join(" ")
