@@ -19,7 +19,7 @@
 ## Other rules that a user would notice
 - Files and folders whose names begin with a dot aren't served. The server refuses to start if it finds a symbolic link or another special file.
 - A name has at most 1,024 bytes, and no spaces or control characters. The server refuses to start if a file has any other name. Names are compared byte for byte, so case and accents matter.
-- `requires:` may be indented, and in either case. An article's lines may end in LF, CR LF or CR alone. An article may require itself.
+- `requires:` may be in either case, and indented by any of Unicode's spaces or invisible marks. Any of those spaces can separate its names. An article's lines may end in LF, CR LF or CR alone. An article may require itself.
 - A topic that's named twice keeps its first place. A request may name at most 1,000 topics that don't exist.
 - A request's lines may come in any order before `go`. If several are about one article, the one that holds the most of the current revision counts. Those about articles that no longer exist are ignored.
 - The background of an article that the caller already shows is still brought up to date. Held articles that no topic needs aren't.

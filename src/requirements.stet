@@ -1,7 +1,8 @@
 // Finds what an article requires. Any of its lines can begin with `requires:`, in either case, and
 // go on with names. That way a title can come first, and an SVG map can have one in a comment.
+import unicode
+
 const keyword = "requires:"
-const byte_order_mark = "\u{feff}"
 
 // A text editor shows a CR by itself as the end of a line too.
 const line_ends = ascii_set("\r\n")
@@ -43,13 +44,19 @@ pub fn Finder.finish(take self) -> List<Text> {
 
 fn Finder.end_line(edit self) {
   line = replace(edit @line, some([])) else return
-  for name in (listed_names(line) else return).words() { @names.add(name.utf8_lossy()) }
+  names = (listed_names(line) else return).utf8_lossy()
+  for name in unicode.words(names) { @names.add(name) }
 }
 
+// An indent is whatever shows as nothing: any kind of space, or a mark such as a byte-order mark.
 fn without_indent(line: [u8]) -> [u8] {
-  var text = line.trim_start()
-  while text.strip_prefix(byte_order_mark) is some(rest) { text = rest.trim_start() }
-  text
+  var rest = line.trim_start()
+  while rest.decode_char(0) is some((c, size))
+      and (c.is_space() or unicode.is_default_ignorable(c)) {
+    rest = rest[size..]
+  }
+
+  rest
 }
 
 // Returns what follows the keyword, if the line begins with it.
