@@ -159,6 +159,13 @@ test "an article whose requirement is indented with no-break spaces comes after 
   })
 }
 
+test "an article that Notepad saved as UTF-16 comes after its background" {
+  harbor = concat([[0xff, 0xfe], "Harbor\r\nrequires: map".bytes.flat_map(byte => [byte, 0])])
+  with_server([("lore/harbor", harbor), ("lore/map", "abc")], () => {
+    expect download(["want harbor"]) == "map: @0 ready 1; harbor: @0 ready 1; finished harbor; end;"
+  })
+}
+
 test "names that differ only in case or in how an accent is written are different articles" {
   with_server([("lore/Ré", "requires: ré"), ("lore/ré", "abc")], () => {
     expect download(["want Ré", "want RÉ", "want Re\u{301}"])
