@@ -36,6 +36,7 @@ table Scrap   | text: Str {
   stem        | "requires"
   name        | "a"
   long_name   | "people/Éowyn"
+  rare_name   | "上𐌰"  // In UTF-16, this has an LF's byte and a surrogate pair.
   space       | " "
   tab         | "\t"
   line_feed   | "\n"
@@ -64,6 +65,23 @@ fn plain_names_in(text: Str) -> Text {
 test "the names are those that a plain reading finds" (scraps: [Scrap]) {
   text = scraps.map(scrap => scrap.text).join("")
   expect names_in(text) == plain_names_in(text)
+}
+
+fn in_utf16(text: Str, is_big_endian: Bool) -> List<u8> {
+  var units = List<u16>()
+  units.extend_utf16("\u{feff}{text}")
+  units.flat_map(unit => if is_big_endian { unit.be_bytes() } else { unit.le_bytes() })
+}
+
+test "a file has the same names in UTF-16, in either byte order" (scraps: [Scrap]) {
+  text = scraps.map(scrap => scrap.text).join("")
+  expect names_in(in_utf16(text, each(false, true))) == plain_names_in(text)
+}
+
+test "a binary map that happens to begin as UTF-16 does keeps its requirements" (noise: [u8]) {
+  expect names_in(concat([in_utf16("", each(false, true)), noise, "\nrequires: zz"]))
+    .words()
+    .has("zz")
 }
 
 test "a line that ends in CR alone doesn't hide a requirement" {
