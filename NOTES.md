@@ -6,7 +6,6 @@
 - **What if an article requires one that doesn't exist?** It could never be ready, so the server refuses to start, and names each such loose end. It could instead serve the rest.
 - **Does the server remember a caller who reconnects?** No. Only the caller knows what arrived, so it names its topics again, most wanted first, and lists what it now holds.
 - **Is a CRC-32 enough to notice a file that's edited while the server runs?** It's taken to be, since whoever can write to the folder is trusted. An edit that's made to keep a block's CRC would go out under the old revision, against rule 6. A SHA-256 for each block would stop that, and slow every download.
-- **Should a file in UTF-16 keep the server from starting?** Its `requires:` lines aren't seen, so it can be marked ready without them. It's served anyway, since a binary map may begin with the same two bytes.
 
 ## Rules that must always hold
 1. I'm never told to show an article before I have all of it, and all that it requires, however indirectly.
@@ -19,7 +18,7 @@
 ## Other rules that a user would notice
 - Files and folders whose names begin with a dot aren't served. The server refuses to start if it finds a symbolic link or another special file.
 - A name has at most 1,024 bytes, and no spaces or control characters. The server refuses to start if a file has any other name. Names are compared byte for byte, so case and accents matter.
-- `requires:` may be in either case, and indented by any of Unicode's spaces or invisible marks. Any of those spaces can separate its names. An article's lines may end in LF, CR LF or CR alone. An article may require itself.
+- `requires:` may be in either case, and indented by any of Unicode's spaces or invisible marks. Any of those spaces can separate its names. An article may be in UTF-8, or in UTF-16 with a byte-order mark. Its lines may end in LF, CR LF or CR alone. It may require itself.
 - A topic that's named twice keeps its first place. A request may name at most 1,000 topics that don't exist.
 - A request's lines may come in any order before `go`. If several are about one article, the one that holds the most of the current revision counts. Those about articles that no longer exist are ignored.
 - The background of an article that the caller already shows is still brought up to date. Held articles that no topic needs aren't.

@@ -1,13 +1,37 @@
 // Finds what an article requires. Any of its lines can begin with `requires:`, in either case, and
 // go on with names. That way a title can come first, and an SVG map can have one in a comment.
 import unicode
+import ./utf16
 
 const keyword = "requires:"
 
 // A text editor shows a CR by itself as the end of a line too.
 const line_ends = ascii_set("\r\n")
 
+// A file that begins as UTF-16 does is read both ways, since it may be a binary map.
 pub type Finder {
+  as_utf8: TextFinder = TextFinder {},
+  as_utf16: TextFinder = TextFinder {},
+  decoder: utf16.Decoder = utf16.Decoder.new(),
+}
+
+pub fn Finder.new() -> Finder { Finder {} }
+
+// Reads the next bytes of the file, which may begin and end partway through a line.
+pub fn Finder.add(edit self, chunk: [u8]) {
+  @as_utf8.add(chunk)
+  @as_utf16.add(@decoder.decode(chunk))
+}
+
+// Returns each name once, in the order that the file has them.
+pub fn Finder.finish(take self) -> List<Text> {
+  @as_utf8.end_line()
+  @as_utf16.end_line()
+  @as_utf8.names.union(@as_utf16.names).keys()
+}
+
+// Finds the names in UTF-8, and passes over any bytes that aren't text.
+type TextFinder {
   names: Set<Text> = Set(),
 
   // The current line so far, or none once it's known to be prose. Its indent is dropped as it
@@ -15,10 +39,7 @@ pub type Finder {
   line: List<u8>? = some([]),
 }
 
-pub fn Finder.new() -> Finder { Finder {} }
-
-// Reads the next bytes of the file, which may begin and end partway through a line.
-pub fn Finder.add(edit self, chunk: [u8]) {
+fn TextFinder.add(edit self, chunk: [u8]) {
   var rest = chunk
   loop {
     (part, after) = rest.cut_in(line_ends)
@@ -36,13 +57,7 @@ pub fn Finder.add(edit self, chunk: [u8]) {
   }
 }
 
-// Returns each name once, in the order that the file has them.
-pub fn Finder.finish(take self) -> List<Text> {
-  @end_line()
-  @names.keys()
-}
-
-fn Finder.end_line(edit self) {
+fn TextFinder.end_line(edit self) {
   line = replace(edit @line, some([])) else return
   names = (listed_names(line) else return).utf8_lossy()
   for name in unicode.words(names) { @names.add(name) }
