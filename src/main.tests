@@ -1,4 +1,5 @@
 // These tests run the real main on a simulated network, disk and clock.
+import crc
 import net
 import tasks
 import server/scenarios {
@@ -273,6 +274,16 @@ test "an edit is noticed by a download that resumes partway through its block" {
     write_file("lore/atlas", "{atlas[..80_000]}y{atlas[80_001..]}")
     expect download(["want atlas", "part atlas {revision_of(atlas)} 70000"])
       == "atlas: error unreadable atlas;"
+  })
+}
+
+// Some binary formats end a file or a record in this way. Any two of them have the same CRC-32.
+fn with_own_checksum(record: Str) -> List<u8> { concat([record, crc.crc32(0, record).le_bytes()]) }
+
+test "an edit is noticed in a map that ends with its own CRC-32" {
+  with_server([("lore/map", with_own_checksum("the harbor is east"))], () => {
+    write_file("lore/map", with_own_checksum("the harbor is west"))
+    expect download(["want map"]) == "map: error unreadable map;"
   })
 }
 
