@@ -31,6 +31,18 @@ pub spec fn block_checksum(contents: [u8], size: Int, index: Int) -> u32? {
   if 0 <= start < end <= contents.size { crc.crc32_of(0, contents[start..end]) } else { none }
 }
 
+// The first eight bytes of that block's SHA-256 digest, which tell blocks apart as surely as a
+// revision tells files apart.
+pub spec fn block_fingerprint(contents: [u8], size: Int, index: Int) -> u64? {
+  start = index * block_size
+  end = min(size, start + block_size)
+  if 0 <= start < end <= contents.size {
+    sha256.sha256_of(contents[start..end]).be64(0)
+  } else {
+    none
+  }
+}
+
 // A name has to be one word of a line of the protocol.
 pub fn is_name(text: Str) -> Bool {
   1 <= text.size <= max_name_size

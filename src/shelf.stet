@@ -1,7 +1,9 @@
 // Reads the encyclopedia's folder. The articles' bytes stay on disk until a caller needs them.
 import error
 import io
-import ./article { Article, Scanner, block_checksum, block_size, checksum, is_name }
+import ./article {
+  Article, Scanner, block_checksum, block_fingerprint, block_size, checksum, is_name,
+}
 
 // Describes every file in the folder and below it, apart from hidden ones such as .git.
 pub fn scan(folder: Path) -> List<Article> {
@@ -56,6 +58,19 @@ pub fn read_piece(folder: Path, article: Article, from: Size, to: Size) -> List<
       spec block = from / block_size
       block_checksum(contents, article.size, block) == article.checksums[block]
         and result == contents[from..to]
+    }
+  }
+
+  // **No other revision.** Nothing comes from a block that SHA-256 tells from the revision's own.
+  claim every contents: List<u8> {
+    every original: List<u8> {
+      if succeeds
+          and article.describes(original)
+          and folder.inside(article.name) is some(file)
+          and io.holds(file.display(), contents) {
+        block_fingerprint(contents, article.size, from / block_size)
+          == block_fingerprint(original, article.size, from / block_size)
+      }
     }
   }
 
