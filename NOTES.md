@@ -5,7 +5,6 @@
 - **Who numbers the revisions?** Nobody. A revision is a hash of the file, so an editor can't forget to raise it.
 - **What if an article requires one that doesn't exist?** It could never be ready, so the server refuses to start, and names each such loose end. It could instead serve the rest.
 - **Does the server remember a caller who reconnects?** No. Only the caller knows what arrived, so it names its topics again, most wanted first, and lists what it now holds.
-- **Is a CRC-32 enough to notice a file that's edited while the server runs?** It's taken to be, since whoever can write to the folder is trusted. An edit that's made to keep a block's CRC would go out under the old revision, against rule 6. A SHA-256 for each block would stop that, and slow every download.
 
 ## Rules that must always hold
 1. I'm never told to show an article before I have all of it, and all that it requires, however indirectly.

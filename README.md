@@ -87,8 +87,8 @@ These hold for every encyclopedia and request. They take the caller's word for w
 - The choosing can't stall or panic. Every step leaves less to do, so a download that isn't stopped reaches `end`.
 
 **The bytes** (src/article.stet, src/shelf.stet and src/talk.stet)
-- An article's size, revision and block checksums are those of its file, if that doesn't change while the server reads it at the start.
-- A piece has the file's bytes at its offset, from a block that still has its checksum from the start. The checksum is a CRC-32, so an edit that keeps it isn't noticed. That's about one in four billion, unless it's done on purpose. A caller that hashes the whole article would still see it.
+- An article's size, revision and block fingerprints are those of its file, if that doesn't change while the server reads it at the start.
+- A piece has the file's bytes at its offset, from a block that still has its fingerprint from the start. Like a revision, a fingerprint is the first 16 hex digits of a SHA-256.
 - Each step is added to the outgoing batch once and in order, as its own kind of message. No step follows a piece that couldn't be read.
 - The last words to a caller that's turned away or timed out can only be an `error`.
 

@@ -1,5 +1,4 @@
 // What the server knows about one file of the encyclopedia. A map or a timeline is an article too.
-import crc
 import sha256 { Sha256 }
 import ./requirements
 
@@ -8,15 +7,19 @@ pub const max_name_size = 1024
 // A file is checked in blocks of this size, and no piece that's sent crosses from one to the next.
 pub const block_size = 64 << 10
 
-// The first eight bytes of the file's SHA-256 digest.
-pub type Revision = u64
+// The first eight bytes of a SHA-256 digest. A CRC wouldn't do, since a format that has CRCs of its
+// own can keep it the same through any edit.
+pub type Fingerprint = u64
+
+// The fingerprint of a whole file.
+pub type Revision = Fingerprint
 
 pub data Article {
   name: Text,
   revision: Revision,
   size: Size,
-  checksums: List<u32>,  // one for each block, so that a later change to the file is noticed
-  requires: List<Text>,  // the names of the articles that have to be present before it's shown
+  fingerprints: List<Fingerprint>,  // one for each block, so that a later edit is noticed
+  requires: List<Text>,             // the articles that have to be present before it's shown
 }
 
 // Whether `from..to` is some of the article's bytes, all in one block.
@@ -24,16 +27,8 @@ pub spec fn Article.is_piece(self, from: Int, to: Int) -> Bool {
   0 <= from < to <= @size and from / block_size == (to - 1) / block_size
 }
 
-// The CRC-32 of a block of a file that has `size` bytes, or had when it was scanned.
-pub spec fn block_checksum(contents: [u8], size: Int, index: Int) -> u32? {
-  start = index * block_size
-  end = min(size, start + block_size)
-  if 0 <= start < end <= contents.size { crc.crc32_of(0, contents[start..end]) } else { none }
-}
-
-// The first eight bytes of that block's SHA-256 digest, which tell blocks apart as surely as a
-// revision tells files apart.
-pub spec fn block_fingerprint(contents: [u8], size: Int, index: Int) -> u64? {
+// The fingerprint of a block of a file that has `size` bytes, or had when it was scanned.
+pub spec fn block_fingerprint(contents: [u8], size: Int, index: Int) -> Fingerprint? {
   start = index * block_size
   end = min(size, start + block_size)
   if 0 <= start < end <= contents.size {
@@ -49,30 +44,35 @@ pub fn is_name(text: Str) -> Bool {
     and text.char_list().all(c => not c.is_space() and not c.is_unsafe_to_print())
 }
 
-pub fn checksum(bytes: [u8]) -> u32 { crc.crc32(0, bytes) }
+pub fn fingerprint(bytes: [u8]) -> Fingerprint { start_of(sha256.sha256(bytes)) }
 
-// Whether the article has the size, revision and checksums of a file with these contents.
+fn start_of(digest: [u8; 32]) -> Fingerprint { digest.be64(0) else panic("a digest has 32 bytes") }
+
+// Whether the article has the size, revision and fingerprints of a file with these contents.
 pub spec fn Article.describes(self, contents: [u8]) -> Bool {
   @size == contents.size
     and sha256.sha256_of(contents).be64(0) == @revision
-    and are_checksums_of(@checksums, contents)
+    and @fingerprints.size == (contents.size + block_size - 1) / block_size
+    and are_first_blocks(@fingerprints, contents)
 }
 
-pub spec fn are_checksums_of(checksums: [u32], contents: [u8]) -> Bool {
-  checksums.size == (contents.size + block_size - 1) / block_size
-    and every index, sum in checksums { block_checksum(contents, contents.size, index) == sum }
+// Whether these are the fingerprints of the file's first blocks.
+pub spec fn are_first_blocks(fingerprints: [Fingerprint], contents: [u8]) -> Bool {
+  every index, print in fingerprints { block_fingerprint(contents, contents.size, index) == print }
 }
 
 // Describes a file as its bytes are read, so that a large one needn't fit in memory.
 pub type Scanner {
   hash: Sha256 = Sha256.new(),
   size: Size = 0,
-  checksums: List<u32> = [],
+  fingerprints: List<Fingerprint> = [],  // of the full blocks
+  block_hash: Sha256 = Sha256.new(),     // of the bytes after those
   finder: requirements.Finder = requirements.Finder.new(),
   pub readonly contents: ProofOnly<List<u8>> = proof_only([]),  // all that it has been given
 }
   claim @size == @contents.size and @hash.has_input(@contents)
-  claim are_checksums_of(@checksums, @contents)
+  claim @fingerprints.size == @size / block_size and are_first_blocks(@fingerprints, @contents)
+  claim @block_hash.has_input(@contents[@size / block_size * block_size..])
 
 pub fn Scanner.new() -> Scanner {
   claim result.contents.size == 0
@@ -91,23 +91,30 @@ pub fn Scanner.add(edit self, chunk: [u8]) {
   var rest = chunk
   while not rest.is_empty() {
     invariant @contents + rest == old @contents + chunk and @size == @contents.size
-    invariant are_checksums_of(@checksums, @contents)
+    invariant @fingerprints.size == @size / block_size
+      and are_first_blocks(@fingerprints, @contents)
+    invariant @block_hash.has_input(@contents[@size / block_size * block_size..])
 
     spec earlier = @contents[@size / block_size * block_size..]
-    if @size % block_size == 0 { @checksums.push(0) }
+    spec earlier_hash = @block_hash
     part = rest.first_items(block_size - @size % block_size)
-    edit sum = @checksums[@size / block_size]
-    sum = crc.crc32(sum, part)
-    proof crc.crc32_of_concatenation(0, earlier, part)
+    @block_hash.add(part)
+    proof @block_hash.add_appends_input(earlier_hash, earlier, part)
     @contents = proof_only(@contents + part)
     @size += part.size
     rest = rest[part.size..]
+    if @size % block_size == 0 {
+      @fingerprints.push(start_of(@block_hash.digest()))
+      @block_hash = Sha256.new()
+    }
   }
 }
 
 pub fn Scanner.finish(take self, name: Str) -> Article {
   claim result.name == name and result.describes(old @contents)
 
-  revision = @hash.digest().be64(0) else panic("a digest has 32 bytes")
-  Article { name, revision, size: @size, checksums: take @checksums, requires: @finder.finish() }
+  revision = start_of(@hash.digest())
+  var fingerprints = take @fingerprints
+  if @size % block_size != 0 { fingerprints.push(start_of(@block_hash.digest())) }
+  Article { name, revision, size: @size, fingerprints, requires: @finder.finish() }
 }

@@ -1,6 +1,7 @@
 // The lines that a caller and the server send each other. README.md describes them.
 import codec
-import ./article { Article, Revision, checksum, is_name, max_name_size }
+import crc
+import ./article { Article, Revision, is_name, max_name_size }
 
 pub const max_line_size = max_name_size + 100
 
@@ -62,5 +63,6 @@ pub fn article_line(article: Article) -> Text {
 }
 
 pub fn piece(article: Article, offset: Size, bytes: [u8]) -> List<u8> {
-  concat(["piece {article.name} {offset} {bytes.size} {checksum(bytes).hex(8)}\n", bytes, "\n"])
+  checksum = crc.crc32(0, bytes)
+  concat(["piece {article.name} {offset} {bytes.size} {checksum.hex(8)}\n", bytes, "\n"])
 }

@@ -1,7 +1,7 @@
 const names: List<Text> = ["a", "go", "maps/coast.svg", "people/Éowyn", "a".repeat(max_name_size)]
 
 fn article_with(name: Str, revision: Revision, size: Size) -> Article {
-  Article { name, revision, size, checksums: [], requires: [] }
+  Article { name, revision, size, fingerprints: [], requires: [] }
 }
 
 test "what an announcement says can be sent back in a request" (revision: Revision, size: Size) {
@@ -22,6 +22,10 @@ test "a revision and a checksum keep their leading zeros, and a size can pass 4 
   expect article_line(article) == "article a 00000000000000ab 5000000003\n"
   expect piece(article, 5_000_000_000, "c") == "piece a 5000000000 1 06b9df6f\nc\n"
   expect parse_command("part a 00000000000000ab 5000000000") == :part("a", 0xab, 5_000_000_000)
+}
+
+test "a piece's checksum has its published value" {
+  expect piece(article_with("a", 0, 9), 0, "123456789") == "piece a 0 9 cbf43926\n123456789\n"
 }
 
 test "a line that's nearly a command isn't taken for one" {

@@ -1,9 +1,7 @@
 // Reads the encyclopedia's folder. The articles' bytes stay on disk until a caller needs them.
 import error
 import io
-import ./article {
-  Article, Scanner, block_checksum, block_fingerprint, block_size, checksum, is_name,
-}
+import ./article { Article, Scanner, block_fingerprint, block_size, fingerprint, is_name }
 
 // Describes every file in the folder and below it, apart from hidden ones such as .git.
 pub fn scan(folder: Path) -> List<Article> {
@@ -50,13 +48,13 @@ pub fn read_piece(folder: Path, article: Article, from: Size, to: Size) -> List<
   proved require article.is_piece(from, to)
   claim never uses files except [files.read]
 
-  // **The right bytes.** They're the file's, from a block that still has its checksum.
+  // **The right bytes.** They're the file's, from a block that still has its fingerprint.
   claim every contents: List<u8> {
     if succeeds
         and folder.inside(article.name) is some(file)
         and io.holds(file.display(), contents) {
       spec block = from / block_size
-      block_checksum(contents, article.size, block) == article.checksums[block]
+      block_fingerprint(contents, article.size, block) == article.fingerprints[block]
         and result == contents[from..to]
     }
   }
@@ -79,7 +77,7 @@ pub fn read_piece(folder: Path, article: Article, from: Size, to: Size) -> List<
   start = index * block_size
   block = io.open(path).read_exact(start, min(block_size, article.size - start))
     else fail io.error(path, :changed)
-  if checksum(block) != article.checksums[index] { fail io.error(path, :changed) }
+  if fingerprint(block) != article.fingerprints[index] { fail io.error(path, :changed) }
 
   copy block[from - start..to - start]
 }
