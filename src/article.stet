@@ -83,9 +83,7 @@ pub fn Scanner.new() -> Scanner {
 pub fn Scanner.add(edit self, chunk: [u8]) {
   claim @contents == old @contents + chunk
 
-  spec before = @hash
   @hash.add(chunk)
-  proof @hash.add_appends_input(before, @contents, chunk)
   @finder.add(chunk)
 
   var rest = chunk
@@ -93,7 +91,6 @@ pub fn Scanner.add(edit self, chunk: [u8]) {
     invariant @contents + rest == old @contents + chunk and @size == @contents.size
     invariant @fingerprints.size == @size / block_size
       and are_first_blocks(@fingerprints, @contents)
-    invariant @block_hash.has_input(@contents[@size / block_size * block_size..])
 
     spec earlier = @contents[@size / block_size * block_size..]
     spec earlier_hash = @block_hash
