@@ -5,6 +5,8 @@
 - **Who numbers the revisions?** Nobody. A revision is a hash of the file, so an editor can't forget to raise it.
 - **What if an article requires one that doesn't exist?** It could never be ready, so the server refuses to start, and names each such loose end. It could instead serve the rest.
 - **Does the server remember a caller who reconnects?** No. Only the caller knows what arrived, so it names its topics again, most wanted first, and lists what it now holds.
+- **Should something that's nearly a `requires:` line keep the server from starting?** It's taken for prose, with no warning, so its article can be ready without that background. That goes for `<!-- requires: map -->`, `- requires: map`, `requires : map`, names that run on to the next line, a line that follows U+2028 or U+0085, and a file in UTF-32, or in UTF-16 with no byte-order mark. Refusing those could refuse honest prose or a binary map too.
+- **What if a file is still being written as the server starts?** What's there so far is served as the whole article, under a revision of its own, until the next restart. Any `requires:` line in the rest is missed. The server could instead answer `unreadable` for a file that has grown, but then adding a paragraph would stop downloads that work today.
 
 ## Rules that must always hold
 1. I'm never told to show an article before I have all of it, and all that it requires, however indirectly.

@@ -38,11 +38,13 @@ Had the line dropped 60 bytes into the queen, this would fetch just her last 75:
 There's no sign-in or encryption, so anyone who can reach the port can read the encyclopedia.
 
 ## The encyclopedia
-Each file in the folder is an article, whether it's prose, a map or a timeline. Its name is its path there, and its revision is the first 16 hex digits of its SHA-256. Any line of it can list its background:
+Each file in the folder is an article, whether it's prose, a map or a timeline. Its name is its path there, and its revision is the first 16 hex digits of its SHA-256. Any line of it that begins with `requires:` lists some of its background:
 
     requires: events/salt-war timelines/third-age
 
-The server reads the folder as it starts, and refuses to start if something that's required doesn't exist. Restart it to publish an edit. It keeps only an index in memory: a million articles and a 4 GB map took 500 MB, and under a minute to start.
+Nothing but an indent may come before that word, so in an SVG, give it a line of its own inside a comment.
+
+The server reads the folder as it starts, and refuses to start if something that's required doesn't exist. Restart it to publish an edit, once the files are completely written. It keeps only an index in memory: a million articles and a 4 GB map took 500 MB, and under a minute to start.
 
 ## The protocol
 A connection carries one request and its reply. Lines are UTF-8, and end in LF (or CR LF in a request).
@@ -72,7 +74,7 @@ A caller has three duties:
 Try again later after the reasons `busy`, `stopping` and `timeout`. `unreadable NAME` means that the file can't be read, or has changed since the server started. The rest are faults in the request: `bad-line`, `oversized NAME` for a `part` that's larger than its revision, and `too-many-unknown`.
 
 ## What's proved
-These hold for every encyclopedia and request. They take the caller's word for what it holds.
+These hold for every encyclopedia and request. They take the caller's word for what it holds, and what an article requires means the names that were found in it.
 
 **The request** (src/request.stet, src/protocol.stet and src/talk.stet)
 - A download starts from just the topics and holdings of the request's lines, up to `go`. Each topic has the place of its first line, and other revisions count for nothing.
@@ -97,7 +99,8 @@ The graph library finds the circles. That its groups can be put in order is chec
 
 ## What's only tested
 - Which files are served, under what names, and which are refused.
-- Finding the `requires:` lines, which is compared with a plain version.
+- Finding the `requires:` lines, in UTF-8 and UTF-16, which is compared with a plain version.
+- That a sound folder is accepted, in good time, and that a file that hasn't changed is never called `unreadable`.
 - That a group holds nothing more than one circle. Rule 4 of NOTES.md rests on this.
 - The layout of the `article` and `piece` messages, with the CRC that a piece carries, and the `unknown` lines.
 - Sending the batches, the reason in each `error`, timeouts, shutting down and memory.

@@ -1,5 +1,6 @@
 // Finds what an article requires. Any of its lines can begin with `requires:`, in either case, and
-// go on with names. That way a title can come first, and an SVG map can have one in a comment.
+// go on with names. That way a title can come first, and an SVG map can have such a line inside a
+// comment.
 import unicode
 import ./utf16
 
