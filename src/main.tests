@@ -8,6 +8,7 @@ import server/scenarios {
 }
 import ./caller { Caller, revision_of }
 import ./plain { Id, are_in_a_circle, article_count, background }
+import ./texts { in_each_encoding }
 
 with scenarios
 
@@ -232,6 +233,56 @@ test "the server names every loose end, and doesn't start" {
 test "the server refuses a folder that it couldn't serve in full" {
   expect refusal_to_start([("lore/two words", "x")]).contains("can't be an article's name")
   expect refusal_to_start([]).contains("no such file or folder")
+}
+
+// ## Lines that are nearly `requires:` lines
+
+fn near_miss_report(name: Str, line_number: Int) -> Text {
+  "\"{name}\" line {line_number} is nearly a requires: line\n"
+}
+
+test "a requirement that shares its line with a comment's mark keeps the server from starting" {
+  svg = in_each_encoding("<svg>\n<!-- requires: map -->\n</svg>\n")
+  log = refusal_to_start([("lore/a", svg), ("lore/map", "abc")])
+  expect log.contains(near_miss_report("a", 2))
+  expect log.contains(`write "requires: NAME NAME" on a line of its own`)
+}
+
+test "a requirement in markup, or whose names are below it, keeps the server from starting" {
+  page = each(
+    "- requires: map",
+    "**Requires:** map",
+    "**Requires**: map",
+    "requires : map",
+    "1. requires: map",
+    "requires:\n  - map\n",
+  )
+  expect refusal_to_start([("lore/a", page), ("lore/map", "abc")])
+    .contains(near_miss_report("a", 1))
+}
+
+test "one run reports the first near miss of each file, and the loose ends" {
+  log = refusal_to_start([
+    ("lore/a", "Title\r\n\r// requires: map\n// requires: war\n"),
+    ("lore/b", "requires: map\nrequires:"),
+    ("lore/c", "requires: nowhere"),
+    ("lore/map", "abc"),
+  ])
+  expect log.contains(near_miss_report("a", 3)) and log.contains(near_miss_report("b", 2))
+  expect log.contains(`"c" requires nowhere, which doesn't exist`)
+  expect log.count("is nearly") == 2 and log.count("doesn't exist") == 1
+}
+
+test "a near miss is reported under the file's whole name, however long" {
+  name = "{"d".repeat(199)}/".repeat(5).pad_end(1024, 'a')
+  expect refusal_to_start([("lore/{name}", "requires:")]).contains(near_miss_report(name, 1))
+}
+
+test "prose, and a near miss in a hidden file, don't keep the server from starting" {
+  prose = "The rite requires: salt\nRequires patience: much\nrequires salt\nÉ requires: map\n"
+  with_server([("lore/a", prose), ("lore/.draft", "- requires: map"), ("lore/map", "abc")], () => {
+    expect download(["want a"]) == "a: @0 ready 1; finished a; end;"
+  })
 }
 
 // ## The bytes of a large article

@@ -1,4 +1,5 @@
 import unicode
+import ./texts { in_utf16 }
 
 // Tries the text in chunks of several sizes.
 fn names_in(text: [u8]) -> Text {
@@ -65,12 +66,6 @@ fn plain_names_in(text: Str) -> Text {
 test "the names are those that a plain reading finds" (scraps: [Scrap]) {
   text = scraps.map(scrap => scrap.text).join("")
   expect names_in(text) == plain_names_in(text)
-}
-
-fn in_utf16(text: Str, is_big_endian: Bool) -> List<u8> {
-  var units = List<u16>()
-  units.extend_utf16("\u{feff}{text}")
-  units.flat_map(unit => if is_big_endian { unit.be_bytes() } else { unit.le_bytes() })
 }
 
 test "a file has the same names in UTF-16, in either byte order" (scraps: [Scrap]) {
