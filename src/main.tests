@@ -8,7 +8,7 @@ import server/scenarios {
 }
 import ./caller { Caller, revision_of }
 import ./plain { Id, are_in_a_circle, article_count, background }
-import ./texts { in_each_encoding }
+import ./texts { Scrap, in_each_encoding, plain_near_miss_in, text_of }
 
 with scenarios
 
@@ -283,6 +283,18 @@ test "prose, and a near miss in a hidden file, don't keep the server from starti
   with_server([("lore/a", prose), ("lore/.draft", "- requires: map"), ("lore/map", "abc")], () => {
     expect download(["want a"]) == "a: @0 ready 1; finished a; end;"
   })
+}
+
+test "the near miss that stops the start is the one that a plain reading finds" (scraps: [Scrap]) {
+  text = text_of(scraps)
+  file = in_each_encoding(text)
+  if plain_near_miss_in(text) is some(line_number) {
+    expect refusal_to_start([("lore/a", file)]).contains(near_miss_report("a", line_number))
+  } else {
+    // The text may or may not have a loose end, so another file is sure to.
+    log = refusal_to_start([("lore/a", file), ("lore/b", "requires: nowhere")])
+    expect not log.contains("is nearly")
+  }
 }
 
 // ## The bytes of a large article

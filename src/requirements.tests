@@ -1,5 +1,4 @@
-import unicode
-import ./texts { in_utf16 }
+import ./texts { Scrap, in_utf16, plain_names_in, text_of }
 
 // Tries the text in chunks of several sizes.
 fn names_in(text: [u8]) -> Text {
@@ -30,46 +29,13 @@ test "a requirement is found after any bytes" (before: [u8]) {
   expect names_in(concat([before, "\nrequires: zz"])).words().has("zz")
 }
 
-// Generated files are made of these, so that they often come close to having a requirement.
-table Scrap   | text: Str {
-  keyword     | "requires:"
-  capitalized | "Requires:"
-  stem        | "requires"
-  name        | "a"
-  long_name   | "people/Éowyn"
-  rare_name   | "上𐌰"  // In UTF-16, this has an LF's byte and a surrogate pair.
-  space       | " "
-  tab         | "\t"
-  line_feed   | "\n"
-  both_ends   | "\r\n"
-  bare_return | "\r"
-  mark        | "\u{feff}"
-  no_break    | "\u{a0}"
-  wide_space  | "\u{3000}"
-  zero_width  | "\u{200b}"
-}
-
-// A slow, plain way to find the names, with the whole file in hand.
-fn plain_names_in(text: Str) -> Text {
-  var names = List<Text>()
-  for line in text.replace("\r", "\n").split('\n') {
-    (head, rest) = line.cut(':')
-    (_, word) =
-      unicode.split_prefix_where(head, c => c.is_space() or unicode.is_default_ignorable(c))
-    if word.lower_ascii() != "requires" { continue }
-    for name in unicode.words(rest else "") { names.push_unique(name) }
-  }
-
-  names.join(" ")
-}
-
 test "the names are those that a plain reading finds" (scraps: [Scrap]) {
-  text = scraps.map(scrap => scrap.text).join("")
+  text = text_of(scraps)
   expect names_in(text) == plain_names_in(text)
 }
 
 test "a file has the same names in UTF-16, in either byte order" (scraps: [Scrap]) {
-  text = scraps.map(scrap => scrap.text).join("")
+  text = text_of(scraps)
   expect names_in(in_utf16(text, each(false, true))) == plain_names_in(text)
 }
 
