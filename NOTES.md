@@ -5,7 +5,6 @@
 - **Who numbers the revisions?** Nobody. A revision is a hash of the file, so an editor can't forget to raise it.
 - **What if an article requires one that doesn't exist?** It could never be ready, so the server refuses to start, and names each such loose end. It could instead serve the rest.
 - **Does the server remember a caller who reconnects?** No. Only the caller knows what arrived, so it names its topics again, most wanted first, and lists what it now holds.
-- **Should something that's nearly a `requires:` line keep the server from starting?** It's taken for prose, with no warning, so its article can be ready without that background. That goes for `<!-- requires: map -->`, `- requires: map`, `requires : map`, names that run on to the next line, a line that follows U+2028 or U+0085, and a file in UTF-32, or in UTF-16 with no byte-order mark. Refusing those could refuse honest prose or a binary map too.
 - **What if a file is still being written as the server starts?** What's there so far is served as the whole article, under a revision of its own, until the next restart. Any `requires:` line in the rest is missed. The server could instead answer `unreadable` for a file that has grown, but then adding a paragraph would stop downloads that work today.
 
 ## Rules that must always hold
@@ -15,11 +14,14 @@
 4. Whenever I connect, the download goes on with my most wanted topic that's still unfinished, and brings nothing that this topic doesn't need.
 5. When I'm told that the download is over, every topic that I named, and that exists, is ready.
 6. What I'm sent under a revision is that revision's bytes, and I can check each piece.
+7. The server never starts with a near miss in an article, and a folder with none starts in about the time that it takes to read and hash. README.md says what a near miss is.
 
 ## Other rules that a user would notice
 - Files and folders whose names begin with a dot aren't served. The server refuses to start if it finds a symbolic link or another special file.
 - A name has at most 1,024 bytes, and no spaces or control characters. The server refuses to start if a file has any other name. Names are compared byte for byte, so case and accents matter.
 - `requires:` may be in either case, and indented by any of Unicode's spaces or invisible marks. Any of those spaces can separate its names. An article may be in UTF-8, or in UTF-16 with a byte-order mark. Its lines may end in LF, CR LF or CR alone. It may require itself.
+- In a near miss, letters and digits are those of any script. An invisible mark is neither, and nor is a byte that isn't text. Lines are counted from 1, and LF, CR LF and CR alone each end one.
+- Binary maps are searched for requirements and near misses too. So a file that begins with UTF-16's mark is read both as UTF-16 and as UTF-8, and what either reading finds counts.
 - A topic that's named twice keeps its first place. A request may name at most 1,000 topics that don't exist.
 - A request's lines may come in any order before `go`. If several are about one article, the one that holds the most of the current revision counts. Those about articles that no longer exist are ignored.
 - The background of an article that the caller already shows is still brought up to date. Held articles that no topic needs aren't.

@@ -44,6 +44,12 @@ Each file in the folder is an article, whether it's prose, a map or a timeline. 
 
 Nothing but an indent may come before that word, so in an SVG, give it a line of its own inside a comment.
 
+A *near miss* keeps the server from starting. That's either of these, in UTF-8 or in UTF-16 with a byte-order mark:
+- Any other line that has `requires`, in either case, with no letter anywhere before it, and then a colon, with no letter or digit between the two. So `<!-- requires: map -->`, `- requires: map` and `**Requires**: map` are refused, whatever follows the colon. Prose that looks like this has to be reworded.
+- A `requires:` line that names nothing, as when its names are on the lines below.
+
+The server exits with 1, and gives each such file's name and the line of its first near miss, along with any loose ends. It guesses no further. Anything else is prose, and brings no warning, including names that run on after a good line, UTF-32, and UTF-16 with no mark.
+
 The server reads the folder as it starts, and refuses to start if something that's required doesn't exist. Restart it to publish an edit, once the files are completely written. It keeps only an index in memory: a million articles and a 4 GB map took 500 MB, and under a minute to start.
 
 ## The protocol
@@ -76,6 +82,9 @@ Try again later after the reasons `busy`, `stopping` and `timeout`. `unreadable 
 ## What's proved
 These hold for every encyclopedia and request. They take the caller's word for what it holds, and what an article requires means the names that were found in it.
 
+**The start** (src/catalog.stet)
+- No index is made of articles in which a near miss was found, and the refusal lists each of them. Nothing but a near miss or a loose end is refused at that point. Finding the near misses, and printing them, is only tested.
+
 **The request** (src/request.stet, src/protocol.stet and src/talk.stet)
 - A download starts from just the topics and holdings of the request's lines, up to `go`. Each topic has the place of its first line, and other revisions count for nothing.
 - A line is only ever taken for the command that its words spell. A command is refused only as `oversized` or `too-many-unknown`, and only for the reasons given above and in NOTES.md. That every well-formed line is recognized is only tested.
@@ -99,7 +108,7 @@ The graph library finds the circles. That its groups can be put in order is chec
 
 ## What's only tested
 - Which files are served, under what names, and which are refused.
-- Finding the `requires:` lines, in UTF-8 and UTF-16, which is compared with a plain version.
+- Finding the `requires:` lines and the near misses, in UTF-8 and UTF-16, which is compared with a plain version.
 - That a sound folder is accepted, in good time, and that a file that hasn't changed is never called `unreadable`.
 - That a group holds nothing more than one circle. Rule 4 of NOTES.md rests on this.
 - The layout of the `article` and `piece` messages, with the CRC that a piece carries, and the `unknown` lines.

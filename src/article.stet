@@ -19,7 +19,8 @@ pub data Article {
   revision: Revision,
   size: Size,
   fingerprints: List<Fingerprint>,  // one for each block, so that a later edit is noticed
-  requires: List<Text>,             // the articles that have to be present before it's shown
+  requires: List<Text>,  // the articles that have to be present before it's shown
+  near_miss_line: Int?,  // the first line that's nearly a `requires:` line, counted from 1
 }
 
 // Whether `from..to` is some of the article's bytes, all in one block.
@@ -113,5 +114,6 @@ pub fn Scanner.finish(take self, name: Str) -> Article {
   revision = start_of(@hash.digest())
   var fingerprints = take @fingerprints
   if @size % block_size != 0 { fingerprints.push(start_of(@block_hash.digest())) }
-  Article { name, revision, size: @size, fingerprints, requires: @finder.finish() }
+  requirements.Findings { names: requires, near_miss_line } = @finder.finish()
+  Article { name, revision, size: @size, fingerprints, requires, near_miss_line }
 }

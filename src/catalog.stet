@@ -11,6 +11,9 @@ pub type Catalog {
   claim every article in @articles { @ids.has(article.name) }
   claim is_resolved(@articles, @groups.requires)
 
+  // **No near misses.** Such an article may have background that wasn't found.
+  claim every article in @articles { article.near_miss_line is none }
+
 // Each name that an article requires has become the id of the article with that name.
 pub spec fn is_resolved(articles: [Article], requires: [List<ArticleId>]) -> Bool {
   requires.size == articles.size and every id, article in articles {
@@ -20,15 +23,37 @@ pub spec fn is_resolved(articles: [Article], requires: [List<ArticleId>]) -> Boo
   }
 }
 
-// Each pair is an article, and a name that it requires but no article has.
-pub data LooseEnds { pairs: List<(Text, Text)> }
+// All that keeps an encyclopedia from being served.
+pub data Faults {
+  near_misses: List<(Text, Int)>,  // an article, and the line of its first
+  loose_ends: List<(Text, Text)>,  // an article, and a name that it requires but no article has
+}
 
 // The articles' names have to differ, as those of a folder's files do.
-pub fn Catalog.new(take articles: List<Article>) -> Catalog fails LooseEnds {
+pub fn Catalog.new(take articles: List<Article>) -> Catalog fails Faults {
   claim if succeeds { result.articles == old articles }
+
+  // Nothing else is refused, and a refusal has every near miss.
+  claim fails == any article in old articles {
+    article.near_miss_line is not none or any name in article.requires {
+      every other in old articles { other.name != name }
+    }
+  }
+
+  claim if fails Faults(found) {
+    every article in old articles {
+      if article.near_miss_line is some(line) { found.near_misses.has((article.name, line)) }
+    }
+  }
 
   var ids = Map<Text, ArticleId>()
   for id, article in articles { ids[article.name] = id }
+
+  near_misses = articles.filter_map(article => (article.name, try article.near_miss_line))
+  loose_ends = find_loose_ends(articles, ids)
+  if not near_misses.is_empty() or not loose_ends.is_empty() {
+    fail Faults { near_misses, loose_ends }
+  }
 
   groups = Groups.new(resolve(articles, ids))
   Catalog { articles, groups, ids }
@@ -43,11 +68,7 @@ pub fn Catalog.find(self, name: Str) -> ArticleId? {
   @ids.get(name)
 }
 
-fn resolve(articles: [Article], ids: Map<Text, ArticleId>) -> List<List<ArticleId>>
-    fails LooseEnds {
-  proved require every name, id in ids { id < articles.size and articles[id].name == name }
-  claim if succeeds { is_resolved(articles, result) }
-
+fn find_loose_ends(articles: [Article], ids: Map<Text, ArticleId>) -> List<(Text, Text)> {
   var pairs = List<(Text, Text)>()
   for article in articles {
     for name in article.requires {
@@ -55,8 +76,14 @@ fn resolve(articles: [Article], ids: Map<Text, ArticleId>) -> List<List<ArticleI
     }
   }
 
-  if not pairs.is_empty() { fail LooseEnds { pairs } }
+  pairs
+}
+
+fn resolve(articles: [Article], ids: Map<Text, ArticleId>) -> List<List<ArticleId>> {
+  proved require every name, id in ids { id < articles.size and articles[id].name == name }
+  claim is_resolved(articles, result)
+
   articles.map(
-    article => article.requires.map(name => ids.get(name) else panic("it was found above"))
+    article => article.requires.map(name => ids.get(name) else panic("there are no loose ends"))
   )
 }

@@ -5,10 +5,11 @@
 import cli
 import cores
 import error
+import io
 import net
 import tasks
 import server/listener
-import ./catalog { Catalog, LooseEnds }
+import ./catalog { Catalog, Faults }
 import ./shelf
 import ./talk
 
@@ -17,13 +18,26 @@ data Options is cli.Cli {
   lore: cli.File,       // the folder that holds the encyclopedia
 }
 
+const near_miss_advice = """
+  To list background, write "requires: NAME NAME" on a line of its own, with nothing but an indent
+  before it, and all of its names on that line. If the line is prose, reword it.
+  """
+
 fn load_catalog(folder: Path) -> Catalog {
-  Catalog.new(shelf.scan(folder)) catch LooseEnds(found) {
-    for (name, missing) in found.pairs {
+  Catalog.new(shelf.scan(folder)) catch Faults(found) {
+    for (name, missing) in found.loose_ends {
       Log.line("{name} requires {missing}, which doesn't exist")
     }
 
-    fail error.other("the encyclopedia has loose ends")
+    if found.near_misses.is_empty() { fail error.other("the encyclopedia has loose ends") }
+
+    // Log.line would cut the longest names short.
+    for (name, line_number) in found.near_misses {
+      io.print_error("\"{name}\" line {line_number} is nearly a requires: line")
+    }
+
+    io.print_error(near_miss_advice)
+    fail error.other("the encyclopedia has near misses")
   }
 }
 

@@ -444,7 +444,8 @@ test "a caller who reads nothing for a minute is cut off, without being told tha
 
 fn contents_of(links: [(Id, Id)], article: Int) -> Text {
   required = links.filter(link => link.0 == article).map(link => "{link.1}")
-  "requires: {required.join(" ")}\nThe tale of {article}."
+  first_line = if required.is_empty() { "Untitled" } else { "requires: {required.join(" ")}" }
+  "{first_line}\nThe tale of {article}."
 }
 
 fn publish(links: [(Id, Id)]) {

@@ -1,7 +1,7 @@
 const names: List<Text> = ["a", "go", "maps/coast.svg", "people/Éowyn", "a".repeat(max_name_size)]
 
 fn article_with(name: Str, revision: Revision, size: Size) -> Article {
-  Article { name, revision, size, fingerprints: [], requires: [] }
+  Article { name, revision, size, fingerprints: [], requires: [], near_miss_line: none }
 }
 
 test "what an announcement says can be sent back in a request" (revision: Revision, size: Size) {
