@@ -350,11 +350,50 @@ test "an edit is noticed in a map that ends with its own CRC-32" {
   })
 }
 
-test "bytes that are added after the start aren't sent under the old revision" {
-  with_server([("lore/a", "abc")], () => {
-    before = ask("want a\ngo\n")
-    write_file("lore/a", "abcdef")
-    expect ask("want a\ngo\n") == before
+// ## Files that were still being copied at the start
+
+const half_copied: List<(Str, [u8])> = [("lore/a", "Isolde was\n"), ("lore/map", "abc")]
+const fully_copied = "Isolde was\na queen.\nrequires: map\n"
+
+test "an article that has grown since the start isn't ready until a restart" {
+  with_server(half_copied, () => {
+    write_file("lore/a", fully_copied)
+    expect download(["want map", "want a"])
+      == "map: @0 ready 1; finished map; a: error unreadable a;"
+
+    send_sigterm()
+    start(arguments)
+    reply = ask("want a\ngo\n")
+    expect outline(reply) == "map: @0 ready 1; a: @0 ready 1; finished a; end;"
+    expect reply.contains("piece a 0 34 ") and reply.contains(fully_copied)
+  })
+}
+
+test "an article that has grown is checked if it's held in full, but not if it's shown" {
+  with_server(half_copied, () => {
+    write_file("lore/a", fully_copied)
+    expect download(["want a", "part a e9e5babed2d4881a 11"]) == "a: error unreadable a;"
+    expect ask("want a\nhave a e9e5babed2d4881a\ngo\n") == "finished a\nend\n"
+  })
+}
+
+test "an empty article is only ready while its file is there, and empty" {
+  with_server([("lore/e", ""), ("lore/map", "abc")], () => {
+    expect ask("want e\ngo\n") == "article e e3b0c44298fc1c14 0\nready 1\nfinished e\nend\n"
+    if each(true, false) { write_file("lore/e", "x") } else { remove_file("lore/e") }
+    expect download(["want e"]) == "e: error unreadable e;"
+  })
+}
+
+test "an article that grows partway through its download isn't ready" {
+  atlas = "x".repeat(1 << 20)
+  with_server([("lore/atlas", atlas)], () => {
+    slow = stall("want atlas\ngo\n")
+    write_file("lore/atlas", "{atlas}y")
+
+    var reply = List<u8>()
+    while slow.next() is some(chunk) { reply.extend(chunk) }
+    expect reply.ends_with("x\nerror unreadable atlas\n")
   })
 }
 
