@@ -570,6 +570,64 @@ test "the rules hold through interruptions and edits" (
   })
 }
 
+type Holding = nothing | first_half | all_bytes | shown
+
+type Fate = same | longer | shorter | removed
+
+// What a caller holds of an article, and what happens to its file after the start.
+data History { holding: Holding, fate: Fate }
+
+// Returns whether that changed anything, since an empty file can't be made shorter.
+fn Fate.befall(self, path: Str, contents: Str) -> Bool {
+  match self {
+    :same => return false
+    :longer => write_file(path, "{contents}\n")
+    :shorter if contents.is_empty() => return false
+    :shorter => write_file(path, contents[..contents.size - 1])
+    :removed => remove_file(path)
+  }
+
+  true
+}
+
+test "a download stops at the first article it lacks whose file is gone or has another size" (
+  links: [(Id, Id)],
+  histories: [History; article_count],
+  topics: [Id],
+) {
+  // Every other article is empty, if it requires nothing.
+  contents = List.filled_by(article_count, article => {
+    is_empty = article % 2 == 0 and not links.any(link => link.0 == article)
+    if is_empty { "" } else { contents_of(links, article) }
+  })
+
+  var lines = topics.map(topic => "want {topic}")
+  for article, text in contents {
+    held = "{article} {revision_of(text)}"
+    match histories[article].holding {
+      :nothing => {}
+      :first_half => lines.push("part {held} {text.size / 2}")
+      :all_bytes => lines.push("part {held} {text.size}")
+      :shown => lines.push("have {held}")
+    }
+  }
+
+  lines.push("want 0")
+  paths = List.filled_by(article_count, article => "lore/{article}")
+  with_server(List.filled_by(article_count, i => (paths[i][..], contents[i].bytes)), () => {
+    // It's the reply from before the changes, up to where that announces a changed article.
+    var expected = download(lines)
+    for article, history in histories {
+      if history.fate.befall(paths[article], contents[article])
+          and expected.cut_text("{article}:") is (earlier, some(_)) {
+        expected = "{earlier}{article}: error unreadable {article};"
+      }
+    }
+
+    expect download(lines) == expected
+  })
+}
+
 test "a download can be cut at any byte, and finished by the next" {
   links: List<(Id, Id)> = [(0, 1), (1, 0), (1, 2), (3, 2)]
   with_server([("lore/0", "")], () => {
