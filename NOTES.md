@@ -5,7 +5,6 @@
 - **Who numbers the revisions?** Nobody. A revision is a hash of the file, so an editor can't forget to raise it.
 - **What if an article requires one that doesn't exist?** It could never be ready, so the server refuses to start, and names each such loose end. It could instead serve the rest.
 - **Does the server remember a caller who reconnects?** No. Only the caller knows what arrived, so it names its topics again, most wanted first, and lists what it now holds.
-- **What if a file is still being written as the server starts?** What's there so far is served as the whole article, under a revision of its own, until the next restart. Any `requires:` line in the rest is missed. The server could instead answer `unreadable` for a file that has grown, but then adding a paragraph would stop downloads that work today.
 
 ## Rules that must always hold
 1. I'm never told to show an article before I have all of it, and all that it requires, however indirectly.
@@ -15,6 +14,7 @@
 5. When I'm told that the download is over, every topic that I named, and that exists, is ready.
 6. What I'm sent under a revision is that revision's bytes, and I can check each piece.
 7. The server never starts with a near miss in an article, and a folder with none starts in about the time that it takes to read and hash. README.md says what a near miss is.
+8. I'm never told to show an article whose file was gone, or had a different size than at the start, when my download came to it.
 
 ## Other rules that a user would notice
 - Files and folders whose names begin with a dot aren't served. The server refuses to start if it finds a symbolic link or another special file.
@@ -26,6 +26,7 @@
 - A request's lines may come in any order before `go`. If several are about one article, the one that holds the most of the current revision counts. Those about articles that no longer exist are ignored.
 - The background of an article that the caller already shows is still brought up to date. Held articles that no topic needs aren't.
 - An article that the caller holds in full, but only as a `part`, is announced again with no pieces, so that it gets its marker.
+- A file's size is checked right after its `article` line, even if it needs no piece, and again for each piece. It isn't checked after that, while the rest of its circle is sent.
 - A caller that's silent for a minute before `go`, or reads nothing for a minute, is disconnected.
 - Each caller is allowed memory for the whole encyclopedia, so fewer fit at once as it grows. The rest get `error busy`, and so does a caller that has sent nothing when another needs its place.
 - SIGTERM ends each long download between two messages, with `error stopping`.

@@ -50,7 +50,9 @@ A *near miss* keeps the server from starting. That's either of these, in UTF-8 o
 
 The server exits with 1, and gives each such file's name and the line of its first near miss, along with any loose ends. It guesses no further. Anything else is prose, and brings no warning, including names that run on after a good line, UTF-32, and UTF-16 with no mark.
 
-The server reads the folder as it starts, and refuses to start if something that's required doesn't exist. Restart it to publish an edit, once the files are completely written. It keeps only an index in memory: a million articles and a 4 GB map took 500 MB, and under a minute to start.
+The server reads the folder as it starts, and refuses to start if something that's required doesn't exist. Restart it to publish an edit, once the files are completely written. When a download comes to an article that the caller doesn't show, it stops with `error unreadable` if the file is gone or its size has changed, even by an added paragraph. That catches a file that was still being copied at the start, but a copy that has stalled can't be told from a finished one.
+
+The server keeps only an index in memory: a million articles and a 4 GB map took 500 MB, and under a minute to start.
 
 ## The protocol
 A connection carries one request and its reply. Lines are UTF-8, and end in LF (or CR LF in a request).

@@ -42,8 +42,17 @@ fn scan_file(path: Path, name: Str) -> Article {
 
 fn is_hidden(path: Str) -> Bool { path.starts_with(".") or path.contains("/.") }
 
+// Fails unless the article's file is still there, with the size that `scan` saw. One that has grown
+// may have been half copied then, and the rest may have requirements.
+pub fn check_size(folder: Path, article: Article) fails io.Error {
+  path = path_of(folder, article)
+  stat = io.stat(path) else fail io.error(path, :missing)
+  if stat.kind is not :file or stat.size != article.size { fail io.error(path, :changed) }
+}
+
 // Returns the bytes `from..to` of an article, which have to lie in one block. Fails with :changed
-// if that block is no longer what `scan` saw, since it would then belong to another revision.
+// if that block or the file's size is no longer what `scan` saw, since the file would then be
+// another revision.
 pub fn read_piece(folder: Path, article: Article, from: Size, to: Size) -> List<u8> fails io.Error {
   proved require article.is_piece(from, to)
   claim never uses files except [files.read]
@@ -72,12 +81,19 @@ pub fn read_piece(folder: Path, article: Article, from: Size, to: Size) -> List<
     }
   }
 
-  path = folder.inside(article.name) else panic("the name came from this folder")
+  path = path_of(folder, article)
+  input = io.open(path)
+  if input.size() != article.size { fail io.error(path, :changed) }
+
   index = from / block_size
   start = index * block_size
-  block = io.open(path).read_exact(start, min(block_size, article.size - start))
+  block = input.read_exact(start, min(block_size, article.size - start))
     else fail io.error(path, :changed)
   if fingerprint(block) != article.fingerprints[index] { fail io.error(path, :changed) }
 
   copy block[from - start..to - start]
+}
+
+fn path_of(folder: Path, article: Article) -> Path {
+  folder.inside(article.name) else panic("the name came from this folder")
 }

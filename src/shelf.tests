@@ -54,6 +54,21 @@ test "the limit on a name counts its folders" {
   expect outcome().ends_with("can't be an article's name")
 }
 
+test "an empty article's file is gone once something else has its name" {
+  put("lore/e", "")
+  article = scan("lore")[0]
+  check_size("lore", article)
+
+  io.remove("lore/e")
+  if each(true, false) {
+    file_details.make_pipe("lore/e", 0o600)
+  } else {
+    io.make_folders("lore/e")
+  }
+
+  expect check_size("lore", article) fails _
+}
+
 test "a requirement is found far into a large file" {
   put("lore/atlas", "{"x".repeat(each(4090, 65_530, 3_000_000))}\nrequires: legend")
   expect scan("lore")[0].requires == ["legend"]

@@ -1,7 +1,9 @@
 // Handles one connection: it reads the caller's request, and sends the download.
+import io
 import net
 import tasks
 import server/listener { Connection }
+import ./article { Article }
 import ./catalog { Catalog }
 import ./download { Download, Step }
 import ./protocol { Refusal, command_of }
@@ -83,6 +85,13 @@ fn fill_batch(
 
     step = download.next()
     batch.extend(encode(step, catalog, folder))
+
+    // Pieces aren't enough to check a file, since an article may need none.
+    if step is :announce(id) {
+      article = catalog.articles[id]
+      shelf.check_size(folder, article) catch e { fail report_unreadable(article, e) }
+    }
+
     if step is :end { return true }
     if batch.size >= full_batch_size { break }
   }
@@ -145,8 +154,7 @@ fn encode(step: Step, catalog: Catalog, folder: Path) -> List<u8> {
     :piece(id, from, to) => {
       article = catalog.articles[id]
       bytes = shelf.read_piece(folder, article, from, to) catch e {
-        Log.line("can't send an article: {e}")
-        fail Refusal { reason: "unreadable {article.name}" }
+        fail report_unreadable(article, e)
       }
 
       protocol.piece(article, from, bytes)
@@ -156,6 +164,12 @@ fn encode(step: Step, catalog: Catalog, folder: Path) -> List<u8> {
     :end => copy "end\n".bytes
     :pass => []
   }
+}
+
+// Logs the cause, and returns what the caller is told.
+fn report_unreadable(article: Article, cause: io.Error) -> Refusal {
+  Log.line("can't send an article: {cause}")
+  Refusal { reason: "unreadable {article.name}" }
 }
 
 // The listener calls this whenever a connection ends, unless handle_connection returned normally.
