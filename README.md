@@ -101,7 +101,8 @@ These hold for every encyclopedia and request. They take the caller's word for w
 
 **The bytes** (src/article.stet, src/shelf.stet and src/talk.stet)
 - An article's size, revision and block fingerprints are those of its file, if that doesn't change while the server reads it at the start.
-- A piece has the file's bytes at its offset, from a block that still has its fingerprint from the start. Like a revision, a fingerprint is the first 16 hex digits of a SHA-256.
+- Before a marker is written, the same download has found the file of each article that it covers, with the size that it had at the start. That this is checked as the article is announced, and that the reply then stops, is only tested.
+- A piece has the file's bytes at its offset, from a file that still has its size and a block that still has its fingerprint from the start. Like a revision, a fingerprint is the first 16 hex digits of a SHA-256.
 - Each step is added to the outgoing batch once and in order, as its own kind of message. No step follows a piece that couldn't be read.
 - The last words to a caller that's turned away or timed out can only be an `error`.
 

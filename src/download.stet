@@ -44,7 +44,7 @@ pub spec fn Download.is_ready(self, article: Int) -> Bool {
 }
 
 // The articles that the next `:ready` will be about.
-spec fn Download.announced(self) -> [ArticleId] {
+pub spec fn Download.announced(self) -> [ArticleId] {
   if @installment is some(installment) { installment.announced } else { [] }
 }
 

@@ -45,6 +45,10 @@ fn is_hidden(path: Str) -> Bool { path.starts_with(".") or path.contains("/.") }
 // Fails unless the article's file is still there, with the size that `scan` saw. One that has grown
 // may have been half copied then, and the rest may have requirements.
 pub fn check_size(folder: Path, article: Article) fails io.Error {
+  claim succeeds == any io.stat(file) returned some(found) {
+    folder.inside(article.name) == file and found.kind is :file and found.size == article.size
+  }
+
   path = path_of(folder, article)
   stat = io.stat(path) else fail io.error(path, :missing)
   if stat.kind is not :file or stat.size != article.size { fail io.error(path, :changed) }
@@ -57,13 +61,15 @@ pub fn read_piece(folder: Path, article: Article, from: Size, to: Size) -> List<
   proved require article.is_piece(from, to)
   claim never uses files except [files.read]
 
-  // **The right bytes.** They're the file's, from a block that still has its fingerprint.
+  // **The right bytes.** They're the file's, which still has its size, from a block that still has
+  // its fingerprint.
   claim every contents: List<u8> {
     if succeeds
         and folder.inside(article.name) is some(file)
         and io.holds(file.display(), contents) {
       spec block = from / block_size
-      block_fingerprint(contents, article.size, block) == article.fingerprints[block]
+      contents.size == article.size
+        and block_fingerprint(contents, article.size, block) == article.fingerprints[block]
         and result == contents[from..to]
     }
   }

@@ -36,6 +36,13 @@ pub fn handle_connection(edit connection: Connection, catalog: Catalog, folder: 
   // **No gaps.** The download doesn't go on past a piece that couldn't be read.
   claim before Download.next(_) { shelf.read_piece never failed }
 
+  // **No half-copied articles.** A marker only covers those whose files this download has checked.
+  claim before encode(step, _, _) {
+    if step is :ready(articles) {
+      every id in articles { is_checked(id, catalog, folder) }
+    }
+  }
+
   var batch = List<u8>()
   {
     request = read_request(edit connection, catalog)
@@ -45,6 +52,7 @@ pub fn handle_connection(edit connection: Connection, catalog: Catalog, folder: 
     while not fill_batch(edit batch, edit download, catalog, folder) {
       // This keeps the proof that there are no gaps short.
       invariant shelf.read_piece never failed
+      invariant every id in download.announced() { is_checked(id, catalog, folder) }
 
       connection.send(batch)
       batch.clear()
@@ -77,11 +85,29 @@ fn fill_batch(
   claim if succeeds { shelf.read_piece never failed }
   claim if succeeds { result == (last Download.next returned :end) }
 
+  // Each article that's announced is checked before the next step.
+  claim before encode(step, _, _) {
+    if step is :ready(articles) {
+      every id in articles {
+        (old download).announced().has(id) or is_checked(id, catalog, folder)
+      }
+    }
+  }
+
+  claim if succeeds {
+    every id in download.announced() {
+      (old download).announced().has(id) or is_checked(id, catalog, folder)
+    }
+  }
+
   for _ in 0..max_batch_steps {
     invariant encode.calls.size == Download.next.calls.size
     invariant batch == old batch + bytes_encoded()
     invariant shelf.read_piece never failed
     invariant not (last Download.next returned :end)
+    invariant every id in download.announced() {
+      (old download).announced().has(id) or is_checked(id, catalog, folder)
+    }
 
     step = download.next()
     batch.extend(encode(step, catalog, folder))
@@ -97,6 +123,13 @@ fn fill_batch(
   }
 
   false
+}
+
+// Whether the article's file has been found with the size that it had at the start.
+spec fn is_checked(id: Int, catalog: Catalog, folder: Path) -> Bool {
+  any shelf.check_size(checked_folder, article) returned _ {
+    checked_folder == folder and catalog.articles.get(id) == article
+  }
 }
 
 spec fn bytes_encoded() -> [u8] { encode.calls.flat_map(call => call.result else []) }
