@@ -8,7 +8,7 @@ import server/scenarios {
 }
 import ./caller { Caller, revision_of }
 import ./plain { Id, are_in_a_circle, article_count, background }
-import ./texts { Scrap, in_each_encoding, plain_near_miss_in, text_of }
+import ./texts { Scrap, in_each_encoding, in_utf16, plain_near_miss_in, text_of }
 
 with scenarios
 
@@ -165,6 +165,15 @@ test "an article that Notepad saved as UTF-16 comes after its background" {
   harbor = concat([[0xff, 0xfe], "Harbor\r\nrequires: map".bytes.flat_map(byte => [byte, 0])])
   with_server([("lore/harbor", harbor), ("lore/map", "abc")], () => {
     expect download(["want harbor"]) == "map: @0 ready 1; harbor: @0 ready 1; finished harbor; end;"
+  })
+}
+
+// The file is read in many chunks, and some of them end between the two halves of the name.
+test "a name that takes a surrogate pair is whole throughout a large UTF-16 article" {
+  article = in_utf16("requires:{" 🗺".repeat(200_000)}", each(false, true))
+  with_server([("lore/a", article), ("lore/🗺", "x"), ("lore/map", "abc")], () => {
+    pieces = List.filled_by(article.size.ceil_div(65_536), i => "@{i * 65_536}").join(" ")
+    expect download(["want a"]) == "🗺: @0 ready 1; a: {pieces} ready 1; finished a; end;"
   })
 }
 
