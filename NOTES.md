@@ -1,10 +1,7 @@
 # Notes
 
 ## Open questions about the spec
-- **Where does the encyclopedia come from?** The spec doesn't say. It's a folder with a file for each article, map or timeline, which the server reads as it starts. To publish an edit, restart the server.
-- **Who numbers the revisions?** Nobody. A revision is a hash of the file, so an editor can't forget to raise it.
-- **What if an article requires one that doesn't exist?** It could never be ready, so the server refuses to start, and names each such loose end. It could instead serve the rest.
-- **Does the server remember a caller who reconnects?** No. Only the caller knows what arrived, so it names its topics again, most wanted first, and lists what it now holds.
+None.
 
 ## Rules that must always hold
 1. I'm never told to show an article before I have all of it, and all that it requires, however indirectly.
@@ -13,13 +10,17 @@
 4. Whenever I connect, the download goes on with my most wanted topic that's still unfinished, and brings nothing that this topic doesn't need.
 5. When I'm told that the download is over, every topic that I named, and that exists, is ready.
 6. What I'm sent under a revision is that revision's bytes, and I can check each piece.
-7. The server never starts with a near miss in an article, and a folder with none starts in about the time that it takes to read and hash. README.md says what a near miss is.
+7. The server never starts with a near miss in an article, and looking for them adds little to the time that a start takes. README.md says what a near miss is.
 8. I'm never told to show an article whose file was gone, or had a different size than at the start, when my download came to it.
 
 ## Other rules that a user would notice
+- The encyclopedia is a folder with a file for each article, map or timeline, which the server reads as it starts. To publish an edit, restart the server.
+- A revision is a hash of the file, so an editor can't forget to raise it.
+- If an article requires one that doesn't exist, the server refuses to start, and names each such loose end.
+- The server doesn't remember a caller. One that reconnects names its topics again, most wanted first, and lists what it now holds.
 - Files and folders whose names begin with a dot aren't served. The server refuses to start if it finds a symbolic link or another special file.
 - A name has at most 1,024 bytes, and no spaces or control characters. The server refuses to start if a file has any other name. Names are compared byte for byte, so case and accents matter.
-- `requires:` may be in either case, and indented by any of Unicode's spaces or invisible marks. Any of those spaces can separate its names. An article may be in UTF-8, or in UTF-16 with a byte-order mark. Its lines may end in LF, CR LF or CR alone. It may require itself.
+- `requires:` may be in either case, and indented by any of Unicode's spaces or invisible marks. Any of those spaces can separate its names. An article may be in UTF-8, or in UTF-16 with a byte-order mark, and has the same requirements in both. Its lines may end in LF, CR LF or CR alone. It may require itself.
 - In a near miss, letters and digits are those of any script. An invisible mark is neither, and nor is a byte that isn't text. Lines are counted from 1, and LF, CR LF and CR alone each end one.
 - Binary maps are searched for requirements and near misses too. So a file that begins with UTF-16's mark is read both as UTF-16 and as UTF-8, and what either reading finds counts.
 - A topic that's named twice keeps its first place. A request may name at most 1,000 topics that don't exist.

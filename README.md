@@ -79,7 +79,7 @@ A caller has three duties:
 - If a piece fails its check, drop it and hang up.
 - After an interruption, ask again with the same topics and what you now hold.
 
-Try again later after the reasons `busy`, `stopping` and `timeout`. `unreadable NAME` means that the file can't be read, or has changed since the server started. The rest are faults in the request: `bad-line`, `oversized NAME` for a `part` that's larger than its revision, and `too-many-unknown`.
+Try again later after the reasons `busy`, `stopping` and `timeout`. `unreadable NAME` means that the file can't be read, is gone, or has changed since the server started. The rest are faults in the request: `bad-line`, `oversized NAME` for a `part` that's larger than its revision, and `too-many-unknown`.
 
 ## What's proved
 These hold for every encyclopedia and request. They take the caller's word for what it holds, and what an article requires means the names that were found in it.
@@ -111,7 +111,7 @@ The graph library finds the circles. That its groups can be put in order is chec
 
 ## What's only tested
 - Which files are served, under what names, and which are refused.
-- Finding the `requires:` lines and the near misses, in UTF-8 and UTF-16, which is compared with a plain version.
+- Finding the `requires:` lines and the near misses, in UTF-8 and UTF-16, which is compared with a plain version. The decoding of UTF-16 is tried on every character.
 - That a sound folder is accepted, in good time, and that a file that hasn't changed is never called `unreadable`.
 - That a group holds nothing more than one circle. Rule 4 of NOTES.md rests on this.
 - The layout of the `article` and `piece` messages, with the CRC that a piece carries, and the `unknown` lines.
