@@ -85,7 +85,7 @@ fn fill_batch(
   claim if succeeds { shelf.read_piece never failed }
   claim if succeeds { result == (last Download.next returned :end) }
 
-  // Each article that's announced is checked before the next step.
+  // What this batch announces is checked before its marker, even if that's in a later batch.
   claim before encode(step, _, _) {
     if step is :ready(articles) {
       every id in articles {
