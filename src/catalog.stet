@@ -1,15 +1,18 @@
 // The index of the whole encyclopedia. It never changes once the server has started.
 import ./article { Article }
 import ./groups { ArticleId, Groups }
+import ./topics { Topic, is_in_folder, is_name_order }
 
 pub type Catalog {
   pub readonly articles: List<Article>,
   pub readonly groups: Groups,
+  pub readonly by_name: List<ArticleId>,  // all of them, in the byte order of their names
   ids: Map<Text, ArticleId>,
 }
   claim every name, id in @ids { id < @articles.size and @articles[id].name == name }
   claim every article in @articles { @ids.has(article.name) }
   claim is_resolved(@articles, @groups.requires)
+  claim is_name_order(@by_name, @articles)
 
   // **No near misses.** Such an article may have background that wasn't found.
   claim every article in @articles { article.near_miss_line is none }
@@ -56,7 +59,8 @@ pub fn Catalog.new(take articles: List<Article>) -> Catalog fails Faults {
   }
 
   groups = Groups.new(resolve(articles, ids))
-  Catalog { articles, groups, ids }
+  by_name = topics.sort_by_name(articles)
+  Catalog { articles, groups, by_name, ids }
 }
 
 pub fn Catalog.find(self, name: Str) -> ArticleId? {
@@ -66,6 +70,34 @@ pub fn Catalog.find(self, name: Str) -> ArticleId? {
   }
 
   @ids.get(name)
+}
+
+// What a `want` line with this name stands for. Returns none if that's no articles at all.
+pub fn Catalog.find_topic(self, name: Str) -> Topic? {
+  claim (result is none) == every article in @articles { not is_wanted(article.name, name) }
+  claim if result is some(topic) {
+    @name_of(topic) == name and every id, article in @articles {
+      topic.articles(@by_name).has(id) == is_wanted(article.name, name)
+    }
+  }
+
+  if name.ends_with("/") {
+    :folder(try topics.find_folder(name, @by_name, @articles))
+  } else {
+    :article(try @find(name))
+  }
+}
+
+// Whether a `want` line with the name `topic` asks for the article that has this name.
+pub spec fn is_wanted(name: [u8], topic: [u8]) -> Bool {
+  if topic.last() == '/' { is_in_folder(name, topic) } else { name == topic }
+}
+
+pub fn Catalog.name_of(self, topic: Topic) -> Str {
+  match topic {
+    :article(id) => @articles[id].name
+    :folder(folder) => folder.name(@by_name, @articles)
+  }
 }
 
 fn find_loose_ends(articles: [Article], ids: Map<Text, ArticleId>) -> List<(Text, Text)> {

@@ -1,0 +1,62 @@
+// What a `want` line can name: one article, or a folder of them.
+import ./article { Article }
+import ./groups { ArticleId }
+
+// A caller may name every folder there is, so this holds neither a name nor a list. In the byte
+// order of the names, a folder's articles are those at `start..end`, and they all begin with the
+// same `prefix_size` bytes.
+pub data Folder { start: Size, end: Size, prefix_size: Size }
+
+pub type Topic = article(ArticleId) | folder(Folder)
+
+// Whether an article's name is in the folder that a `want` line names, as README.md has it.
+pub spec fn is_in_folder(name: [u8], folder: [u8]) -> Bool {
+  folder == "/" or folder.is_prefix_of(name)
+}
+
+// Whether the list has all of the articles, in the byte order of their names.
+pub spec fn is_name_order(by_name: [ArticleId], articles: [Article]) -> Bool {
+  (every id in by_name { id < articles.size })
+    and (every id in 0..articles.size { by_name.has(id) })
+    and every i in 0..by_name.size {
+      every j in 0..i { articles[by_name[j]].name <= articles[by_name[i]].name }
+    }
+}
+
+pub fn sort_by_name(articles: [Article]) -> List<ArticleId> {
+  claim is_name_order(result, articles)
+
+  var ids = List.filled_by(articles.size, id => ArticleId(id))
+  ids.sort_by(id => articles[id].name[..])
+  ids
+}
+
+// The articles that a topic stands for, in the order in which they're taken.
+pub spec fn Topic.articles(self, by_name: [ArticleId]) -> [ArticleId] {
+  match self {
+    :article(id) => [id]
+    :folder(folder) => by_name.slice(folder.start, folder.end) else []
+  }
+}
+
+// Returns none if the folder has no articles.
+pub fn find_folder(name: Str, by_name: [ArticleId], articles: [Article]) -> Folder? {
+  proved require is_name_order(by_name, articles)
+  claim (result is none) == every article in articles { not is_in_folder(article.name, name) }
+  claim if result is some(folder) {
+    folder.start < folder.end <= by_name.size and every i, id in by_name {
+      (folder.start <= i < folder.end) == is_in_folder(articles[id].name, name)
+    }
+  }
+
+  claim if result is some(folder) { folder.name(by_name, articles) == name }
+
+  prefix = if name == "/" { "" } else { name }
+  start = by_name.partition_point(id => articles[id].name < prefix)
+  end = start + by_name[start..].partition_point(id => articles[id].name.starts_with(prefix))
+  if start < end { Folder { start, end, prefix_size: prefix.size } } else { none }
+}
+
+pub fn Folder.name(self, by_name: [ArticleId], articles: [Article]) -> Str {
+  if @prefix_size == 0 { "/" } else { articles[by_name[@start]].name[..@prefix_size] }
+}
