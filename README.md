@@ -60,19 +60,22 @@ A connection carries one request and its reply. Lines are UTF-8, and end in LF (
 | The caller sends | Meaning |
 |-|-|
 | `want NAME` | A topic. List the most wanted first. |
+| `want FOLDER/` | A topic too: every article whose name begins with `FOLDER/`, byte for byte, at any depth. `want /` is the whole encyclopedia. |
 | `have NAME REVISION` | I have all of this revision, and it was marked ready. |
 | `part NAME REVISION SIZE` | I have its first SIZE bytes, which may be all of them, but it wasn't marked ready. |
 | `go` | That's all. |
 
 | The server sends | Meaning |
 |-|-|
-| `unknown NAME` | There's no such topic. The others are still sent. |
+| `unknown NAME` | There's no such article, or the folder has none. The others are still sent. |
 | `article NAME REVISION SIZE` | This article is in the current group. Any pieces that you lack come next. |
 | `piece NAME OFFSET SIZE CRC` | SIZE bytes follow, at most 65,536, and then an LF. CRC is their CRC-32, in hex. |
 | `ready COUNT` | Show the COUNT articles that were announced since the last `ready`, all at once. |
 | `finished NAME` | This topic and all of its background are ready. |
 | `end` | Every topic is finished. |
 | `error REASON` | The reply stops here. All that came before it is good. |
+
+A folder's articles are taken in the byte order of their names, each after its background from any folder. They get no `finished` of their own. The folder gets one, when all of them are ready.
 
 A caller has three duties:
 - Keep pieces out of sight, and go on showing any older revision, until a whole `ready` line has come.

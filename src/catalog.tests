@@ -34,6 +34,11 @@ test "a name with no slash at its end is an article's" {
 
 test "an empty encyclopedia has no folders" { expect catalog_of([]).find_topic("/") is none }
 
+test "each folder is counted once" {
+  catalog = catalog_of(["p/q/d", "z", "p/a", "p/q/e", "p-old/q/r/e", "p/r"])
+  expect topics.count_folders(catalog.by_name, catalog.articles) == 6
+}
+
 // These sort on both sides of the slash.
 table Letter | text: Str {
   dash       | "-"

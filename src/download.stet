@@ -3,12 +3,13 @@ import ./article { block_size }
 import ./groups { ArticleId, GroupId, Groups }
 import ./holdings { Holdings }
 import ./route { Route }
+import ./topics { Topic }
 
 pub type Step =
   | announce(ArticleId)
   | piece(article: ArticleId, from: Size, to: Size)
   | ready(List<ArticleId>)  // the articles that were announced since the last such step
-  | finished(topic: ArticleId)
+  | finished(Topic)
   | end
   | pass  // There's nothing to send this time. It lets a long silent stretch give way to others.
 
@@ -29,11 +30,12 @@ pub type Download {
     }
   }
 
-  claim every i in 0..@route.finished_count { @is_ready(@route.topics[i]) }
+  claim every i in 0..@route.finished_count { @is_finished(@route.topics[i]) }
+  claim every i in 0..@route.goals_met { @is_ready(@route.goals()[i]) }
   claim if @installment is some(installment) {
     @route.given.has(installment.group)
       and @route.is_due(installment.group)
-      and not @is_ready(@route.topics[@route.finished_count])
+      and not @is_ready(@route.goals()[@route.goals_met])
       and installment.is_on_track(@route.groups.members[installment.group], @held)
   }
 
@@ -43,23 +45,28 @@ pub spec fn Download.is_ready(self, article: Int) -> Bool {
   @route.given.has(group) and @installment?.group != group
 }
 
+// Whether a topic's article is ready, or every article of its folder.
+pub spec fn Download.is_finished(self, topic: Topic) -> Bool {
+  every article in topic.articles(@route.by_name) { @is_ready(article) }
+}
+
 // The articles that the next `:ready` will be about.
 pub spec fn Download.announced(self) -> [ArticleId] {
   if @installment is some(installment) { installment.announced } else { [] }
 }
 
-// What's left to do: topics and groups, then members of the current group, and then the current
-// member's announcement and bytes. A part only grows when an earlier one shrinks.
-pub spec fn Download.work_left(self) -> (Int, Int, Int) {
-  claim result.0 >= 0 and result.1 >= 0 and result.2 >= 0
+// What's left to do: topics, then goals and groups, then members of the current group, and then the
+// current member's announcement and bytes. A part only grows when an earlier one shrinks.
+pub spec fn Download.work_left(self) -> (Int, Int, Int, Int) {
+  claim result.0 >= 0 and result.1 >= 0 and result.2 >= 0 and result.3 >= 0
 
-  stops = @route.stops_left()
-  installment = @installment else return (stops, 0, 0)
+  (topics_left, stops) = @route.stops_left()
+  installment = @installment else return (topics_left, stops, 0, 0)
   members = @route.groups.members[installment.group]
-  member = members.get(installment.members_done) else return (stops, 1, 0)
+  member = members.get(installment.members_done) else return (topics_left, stops, 1, 0)
   announcements = if installment.announced.last() == member { 0 } else { 1 }
   bytes = @held.articles[member].size - @held.size_held(member)
-  (stops, 1 + members.size - installment.members_done, announcements + bytes)
+  (topics_left, stops, 1 + members.size - installment.members_done, announcements + bytes)
 }
 
 spec fn Installment.is_on_track(self, members: [ArticleId], held: Holdings) -> Bool {
@@ -84,18 +91,25 @@ pub proof fn circle_is_ready_together(download: Download, chain: [ArticleId]) {
   groups.circle_is_one_group(download.route.groups, chain)
 }
 
-pub fn Download.new(groups: Groups, take topics: List<ArticleId>, take held: Holdings) -> Download {
+pub fn Download.new(
+  groups: Groups,
+  by_name: [ArticleId],
+  take topics: List<Topic>,
+  take held: Holdings,
+) -> Download {
   require held.articles.size == groups.requires.size
-  claim result.route.groups == groups and result.route.topics == old topics
+  proved require every topic in topics { topic.is_within(by_name, groups.group_of.size) }
+  claim result.route.groups == groups and result.route.by_name == by_name
+  claim result.route.topics == old topics
   claim result.route.finished_count == 0 and result.announced().size == 0
   claim identical(result.held, old held)
     and every article: ArticleId { not result.is_ready(article) }
 
-  Download { route: Route.new(groups, topics), held }
+  Download { route: Route.new(groups, by_name, topics), held }
 }
 
 pub fn Download.next(edit self) -> Step {
-  claim @route.groups == old @route.groups and @route.topics == old @route.topics
+  claim @route.has_plan_of(old @route)
   claim @held.articles == old @held.articles and @held.shown == old @held.shown
 
   // **Markers.** A marker covers what was announced since the last one, which is then ready. No
@@ -142,16 +156,17 @@ pub fn Download.next(edit self) -> Step {
   // **Checked pieces.** A piece lies within its article, and within one block of it.
   claim if result is :piece(article, from, to) { @held.articles[article].is_piece(from, to) }
 
-  // **Most wanted first.** What's sent is for the first topic that isn't ready.
+  // **Most wanted first.** What's sent is for the first article that isn't ready, in the first
+  // topic that has one.
   claim if result is :announce(article) | :piece(article, _, _) {
     @route.is_due(@route.groups.group_of[article])
-      and not @is_ready(@route.topics[@route.finished_count])
+      and @route.goals().find_where(goal => not @is_ready(goal)) == @route.goals_met
   }
 
   // **No loose ends.**
-  claim if result is :finished(topic) { @is_ready(topic) }
+  claim if result is :finished(topic) { @is_finished(topic) }
   claim if result is :end {
-    every topic in @route.topics { @is_ready(topic) }
+    every topic in @route.topics { @is_finished(topic) }
   }
 
   // **Each topic in its turn.** It gets one `finished`, and `end` comes after the last.
@@ -174,6 +189,7 @@ pub fn Download.next(edit self) -> Step {
         @installment = Installment { group }
         :pass
       }
+      :goal_met => :pass
       :finished(topic) => :finished(topic)
       :end => :end
     }

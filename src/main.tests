@@ -244,6 +244,76 @@ test "the server refuses a folder that it couldn't serve in full" {
   expect refusal_to_start([]).contains("no such file or folder")
 }
 
+// ## Folders
+
+const seven: List<(Str, [u8])> = [
+  ("lore/map", "abc"),
+  ("lore/p-old/e", "e"),
+  ("lore/p/a", "requires: map"),
+  ("lore/p/b", "requires: p/c"),
+  ("lore/p/c", "requires: p/b"),
+  ("lore/p/q/d", "d"),
+  ("lore/z", "requires: map\nz"),
+]
+
+// Spells out a whole reply, in which a bare name stands for an `article` line and its piece.
+fn reply_of(messages: Str) -> Text {
+  messages.split_text(", ")
+    .map(message => {
+      (_, contents) =
+        seven.first_where(file => file.0 == "lore/{message}") else return "{message}\n"
+      "article {message} {revision_of(contents)} {contents.size}\n"
+        + "piece {message} 0 {contents.size} {crc.crc32(0, contents).hex(8)}\n{contents.utf8_lossy()}\n"
+    })
+    .join("")
+}
+
+// Sends these lines and `go`, and returns the whole reply.
+fn reply_to(lines: Str) -> Text { ask("{lines.replace(", ", "\n")}\ngo\n") }
+
+test "a folder brings its articles at any depth, with their background, and is finished once" {
+  with_server(seven, () => {
+    expect reply_to("want p/")
+      == reply_of("map, ready 1, p/a, ready 1, p/b, p/c, ready 2, p/q/d, ready 1, finished p/, end")
+  })
+}
+
+test "a folder keeps its first place, and topics that overlap are each finished in their turn" {
+  with_server(seven, () => {
+    expect reply_to("want p/q/, want p, want x/, want /, want p/a, want p/q/") == reply_of(
+      "unknown p, unknown x/, p/q/d, ready 1, finished p/q/, map, ready 1, p-old/e, ready 1, "
+        + "p/a, ready 1, p/b, p/c, ready 2, z, ready 1, finished /, finished p/a, end"
+    )
+  })
+}
+
+test "folders that have the very same articles are still different topics" {
+  with_server([("lore/a/b/c", "")], () => {
+    expect download(["want a/b/", "want /", "want a/b/c", "want a/", "want /"])
+      == "a/b/c: ready 1; finished a/b/; finished /; finished a/b/c; finished a/; end;"
+  })
+}
+
+test "a folder with no articles is unknown, and counts towards the limit" {
+  with_server([("lore/map", "abc"), ("lore/drafts/.x", "")], () => {
+    expect download(["want drafts/", "want map/", "want //"])
+      == "unknown drafts/; unknown map/; unknown //; end;"
+
+    lines = List.filled_by(999, i => "want {i}") + ["want x/", "want x/", "want /"]
+    expect download(lines).ends_with("unknown x/; map: @0 ready 1; finished /; end;")
+    expect download(lines + ["want y/"]) == "error too-many-unknown;"
+  })
+
+  with_server([("lore/.keep", "")], () => { expect download(["want /"]) == "unknown /; end;" })
+}
+
+test "a folder isn't finished if one of its articles can't be sent" {
+  with_server(seven, () => {
+    remove_file("lore/p/q/d")
+    expect download(["want p/"]).ends_with("ready 2; p/q/d: error unreadable p/q/d;")
+  })
+}
+
 // ## Lines that are nearly `requires:` lines
 
 fn near_miss_report(name: Str, line_number: Int) -> Text {

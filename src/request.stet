@@ -1,17 +1,17 @@
 // What a caller wants and holds, gathered from the lines of its request.
 import ./catalog { Catalog }
 import ./download { Download }
-import ./groups { ArticleId }
 import ./holdings { Holdings }
 import ./protocol { Refusal, command_of, max_line_size, parse_command }
+import ./topics { Topic }
 
 // The rest of a request is bounded by the size of the catalog, however many lines it has.
 const max_unknown_topics = 1000
 
 pub type Request {
   pub readonly catalog: read Catalog,
-  pub readonly topics: Set<ArticleId> = Set(),  // most wanted first
-  pub readonly unknown: Set<Text> = Set(),      // topics that no article is named for
+  pub readonly topics: Set<Topic> = Set(),  // most wanted first
+  pub readonly unknown: Set<Text> = Set(),  // topics that stand for no article
   pub readonly held: Holdings,
   pub readonly lines: ProofOnly<List<List<u8>>> = proof_only([]),  // those that it has accepted
 }
@@ -19,16 +19,17 @@ pub type Request {
   claim are_holdings_in(@held, @lines, @catalog)
   claim every name: Text {
     @unknown.has(name)
-      == (@catalog.find(name) is none and any line in @lines { command_of(line) == :want(name) })
+      == (@catalog.find_topic(name) is none
+        and any line in @lines { command_of(line) == :want(name) })
   }
 
-// The articles that the `want` lines name, each in the place of its first line.
-pub spec fn topics_in(lines: [List<u8>], catalog: Catalog) -> [ArticleId] {
+// The topics that the `want` lines name, each in the place of its first line.
+pub spec fn topics_in(lines: [List<u8>], catalog: Catalog) -> [Topic] {
   line = lines.last() else return []
   earlier = topics_in(lines[..lines.size - 1], catalog)
   some(:want(name)) = command_of(line) else return earlier
-  id = catalog.find(name) else return earlier
-  if earlier.has(id) { earlier } else { earlier + [id] }
+  topic = catalog.find_topic(name) else return earlier
+  if earlier.has(topic) { earlier } else { earlier + [topic] }
 }
 
 // Whether the holdings are all that the lines say of the current revisions, and nothing more.
@@ -80,7 +81,7 @@ pub fn Request.add(edit self, line: List<u8>) -> Bool fails Refusal {
   // Nothing is refused without one of the protocol's reasons.
   claim fails == match command_of(line) {
     none => true
-    some(:want(name)) => @catalog.find(name) is none
+    some(:want(name)) => @catalog.find_topic(name) is none
       and not (old @unknown).has(name)
       and old @unknown.size >= max_unknown_topics
     some(:part(name, revision, size)) => @catalog.find(name) is some(id)
@@ -94,8 +95,8 @@ pub fn Request.add(edit self, line: List<u8>) -> Bool fails Refusal {
   match command {
     :want(name) => {
       // A topic that has been removed mustn't keep a caller from finishing the others.
-      if @catalog.find(name) is some(id) {
-        @topics.add(id)
+      if @catalog.find_topic(name) is some(topic) {
+        @topics.add(topic)
       } else if @unknown.size < max_unknown_topics or @unknown.has(name) {
         @unknown.add(name)
       } else {
@@ -114,5 +115,5 @@ pub fn Request.add(edit self, line: List<u8>) -> Bool fails Refusal {
 }
 
 pub fn Request.into_download(take self) -> Download {
-  Download.new(@catalog.groups, @topics.keys(), take @held)
+  Download.new(@catalog.groups, @catalog.by_name, @topics.keys(), take @held)
 }

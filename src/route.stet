@@ -1,8 +1,9 @@
-// The order of one download: topic by topic, and each group after the groups that it needs. It's
-// worked out as the download goes, so a huge one starts at once.
+// The order of one download: topic by topic, a folder article by article, and each group after the
+// groups that it needs. It's worked out as the download goes, so a huge one starts at once.
 import ./groups { ArticleId, GroupId, Groups }
+import ./topics { Topic }
 
-pub type Stop = group(GroupId) | finished(topic: ArticleId) | end
+pub type Stop = group(GroupId) | goal_met | finished(Topic) | end
 
 // A group that's waiting for its needs, of which the first `needs_met` have been given.
 data Visit { group: GroupId, needs_met: Size = 0 }
@@ -11,20 +12,38 @@ spec fn Visit.needs_left(self, groups: Groups) -> Int { groups.needs[@group].siz
 
 pub type Route {
   pub readonly groups: read Groups,
-  pub readonly topics: List<ArticleId>,  // most wanted first
+  pub readonly by_name: [ArticleId],
+  pub readonly topics: List<Topic>,  // most wanted first
   pub readonly finished_count: Size = 0,
+  pub readonly goals_met: Size = 0,  // of the current topic's
   pub readonly given: Set<GroupId> = Set(),
-  path: List<Visit> = [],  // starts at the current topic's group, and each needs the next
+  path: List<Visit> = [],  // starts at the current goal's group, and each needs the next
 }
-  claim @finished_count <= @topics.size and every topic in @topics { topic < @groups.group_of.size }
-  claim every i in 0..@finished_count { @given.has(@groups.group_of[@topics[i]]) }
+  claim @finished_count <= @topics.size and @goals_met <= @goals().size
+  claim every topic in @topics { topic.is_within(@by_name, @groups.group_of.size) }
+  claim every i in 0..@finished_count {
+    every article in @topics[i].articles(@by_name) { @has_given(article) }
+  }
+  claim every i in 0..@goals_met { @has_given(@goals()[i]) }
   claim every group in @given {
     group < @groups.needs.size and every needed in @groups.needs[group] { @given.has(needed) }
   }
   claim if not @path.is_empty() {
-    @finished_count < @topics.size
-      and is_path(@path, @groups, @given, @groups.group_of[@topics[@finished_count]])
+    @goal_group() is some(goal) and is_path(@path, @groups, @given, goal)
   }
+
+// The articles of the most wanted topic that's still unfinished. Each is the goal in its turn.
+pub spec fn Route.goals(self) -> [ArticleId] {
+  if @topics.get(@finished_count) is some(topic) { topic.articles(@by_name) } else { [] }
+}
+
+pub spec fn Route.goal_group(self) -> GroupId? {
+  @groups.group_of.get(try @goals().get(@goals_met))
+}
+
+pub spec fn Route.has_given(self, article: Int) -> Bool {
+  @groups.group_of.get(article) is some(group) and @given.has(group)
+}
 
 spec fn is_path(path: [Visit], groups: Groups, given: Set<GroupId>, goal: Int) -> Bool {
   path.size > 0
@@ -41,29 +60,33 @@ spec fn is_path(path: [Visit], groups: Groups, given: Set<GroupId>, goal: Int) -
     }
 }
 
-// Whether a group belongs to the most wanted topic that's still unfinished.
+// Whether a group belongs to the current goal.
 pub spec fn Route.is_due(self, group: Int) -> Bool {
-  @finished_count < @topics.size
-    and @groups.is_background(group, @groups.group_of[@topics[@finished_count]])
+  @goal_group() is some(goal) and @groups.is_background(group, goal)
 }
 
-// The topics that aren't finished, and the groups that might still be given.
-pub spec fn Route.stops_left(self) -> Int {
-  @topics.size
-    - @finished_count
-    + range_list(0, @groups.needs.size).count(group => not @given.has(group))
+// The topics that aren't finished, and then the current one's goals that aren't met together with
+// the groups that might still be given.
+pub spec fn Route.stops_left(self) -> (Int, Int) {
+  groups_left = range_list(0, @groups.needs.size).count(group => not @given.has(group))
+  (@topics.size - @finished_count, @goals().size - @goals_met + groups_left)
 }
 
-pub fn Route.new(groups: Groups, take topics: List<ArticleId>) -> Route {
-  require topics.all(topic => topic < groups.group_of.size)
-  claim result.groups == groups and result.topics == old topics
-  claim result.finished_count == 0 and result.given.is_empty()
+// Whether two routes are for the same request, however far along each of them is.
+pub spec fn Route.has_plan_of(self, other: Route) -> Bool {
+  @groups == other.groups and @by_name == other.by_name and @topics == other.topics
+}
 
-  Route { groups, topics }
+pub fn Route.new(groups: Groups, by_name: [ArticleId], take topics: List<Topic>) -> Route {
+  proved require every topic in topics { topic.is_within(by_name, groups.group_of.size) }
+  claim result.groups == groups and result.by_name == by_name and result.topics == old topics
+  claim result.finished_count == 0 and result.goals_met == 0 and result.given.is_empty()
+
+  Route { groups, by_name, topics }
 }
 
 pub fn Route.next(edit self) -> Stop {
-  claim @groups == old @groups and @topics == old @topics
+  claim @has_plan_of(old self)
   claim every group: GroupId {
     @given.has(group) == ((old @given).has(group) or result == :group(group))
   }
@@ -72,7 +95,9 @@ pub fn Route.next(edit self) -> Stop {
     :group(group) => not (old @given).has(group)
       and @is_due(group)
       and @finished_count == old @finished_count
-      and not (old @given).has(@groups.group_of[@topics[@finished_count]])
+      and @goals_met == old @goals_met
+      and not (old self).has_given(@goals()[@goals_met])
+    :goal_met => @finished_count == old @finished_count and old @goals_met < @goals().size
     :finished(topic) =>
       @finished_count == old @finished_count + 1 and topic == @topics[old @finished_count]
     :end => @finished_count == old @finished_count and @finished_count == @topics.size
@@ -87,10 +112,16 @@ pub fn Route.next(edit self) -> Stop {
   claim terminates
 
   topic = @topics.get(@finished_count) else return :end
-  goal = @groups.group_of[topic]
-  if @given.has(goal) {
+  article = topic.article_at(@goals_met, @by_name) else {
     @finished_count += 1
+    @goals_met = 0
     return :finished(topic)
+  }
+
+  goal = @groups.group_of[article]
+  if @given.has(goal) {
+    @goals_met += 1
+    return :goal_met
   }
 
   if @path.is_empty() { @path.push(Visit { group: goal }) }

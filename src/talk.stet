@@ -9,14 +9,17 @@ import ./download { Download, Step }
 import ./protocol { Refusal, command_of }
 import ./request { Request, are_holdings_in, topics_in }
 import ./shelf
+import ./topics { count_folders }
 
 // Messages are sent in batches, and other callers get their turn after each.
 const full_batch_size = 64 << 10
 const max_batch_steps = 1000
 
 pub fn options(catalog: Catalog) -> listener.Options {
-  // At worst, a caller wants and holds every article, and they're all in one chain or circle.
-  memory = (2 << 20) + 160 * catalog.articles.size
+  // At worst, a caller wants every folder, wants and holds every article, and they're all in one
+  // chain or circle.
+  folder_count = count_folders(catalog.by_name, catalog.articles)
+  memory = (2 << 20) + 220 * catalog.articles.size + 80 * folder_count
   listener.Options {
     shutdown_timeout: 4s,
     memory_per_connection: memory,
@@ -26,8 +29,9 @@ pub fn options(catalog: Catalog) -> listener.Options {
 
 pub fn handle_connection(edit connection: Connection, catalog: Catalog, folder: Path) {
   // **The request.** A download starts from just what the caller's lines say, up to its `go`.
-  claim before Download.new(groups, topics, held) {
+  claim before Download.new(groups, by_name, topics, held) {
     groups == catalog.groups
+      and by_name == catalog.by_name
       and command_of(lines_read().last() else []) == :go
       and topics == topics_in(lines_read(), catalog)
       and are_holdings_in(held, lines_read(), catalog)
@@ -176,7 +180,7 @@ fn encode(step: Step, catalog: Catalog, folder: Path) -> List<u8> {
       :announce(id) => result == protocol.article_line(catalog.articles[id]).bytes
       :piece(_, _, _) => result.starts_with("piece ")
       :ready(articles) => result == "ready {articles.size}\n".bytes
-      :finished(topic) => result == "finished {catalog.articles[topic].name}\n".bytes
+      :finished(topic) => result == "finished {catalog.name_of(topic)}\n".bytes
       :end => result == "end\n".bytes
       :pass => result.size == 0
     }
@@ -193,7 +197,7 @@ fn encode(step: Step, catalog: Catalog, folder: Path) -> List<u8> {
       protocol.piece(article, from, bytes)
     }
     :ready(articles) => "ready {articles.size}\n".into_bytes()
-    :finished(topic) => "finished {catalog.articles[topic].name}\n".into_bytes()
+    :finished(topic) => "finished {catalog.name_of(topic)}\n".into_bytes()
     :end => copy "end\n".bytes
     :pass => []
   }

@@ -39,6 +39,20 @@ pub spec fn Topic.articles(self, by_name: [ArticleId]) -> [ArticleId] {
   }
 }
 
+// Whether a topic stands for some of an encyclopedia's articles.
+pub spec fn Topic.is_within(self, by_name: [ArticleId], article_count: Int) -> Bool {
+  @articles(by_name).size > 0 and every id in @articles(by_name) { id < article_count }
+}
+
+pub fn Topic.article_at(self, index: Size, by_name: [ArticleId]) -> ArticleId? {
+  claim result == @articles(by_name).get(index)
+
+  match self {
+    :article(id) => if index == 0 { id } else { none }
+    :folder(folder) => by_name[folder.start..folder.end].get(index)
+  }
+}
+
 // Returns none if the folder has no articles.
 pub fn find_folder(name: Str, by_name: [ArticleId], articles: [Article]) -> Folder? {
   proved require is_name_order(by_name, articles)
@@ -59,4 +73,19 @@ pub fn find_folder(name: Str, by_name: [ArticleId], articles: [Article]) -> Fold
 
 pub fn Folder.name(self, by_name: [ArticleId], articles: [Article]) -> Str {
   if @prefix_size == 0 { "/" } else { articles[by_name[@start]].name[..@prefix_size] }
+}
+
+// Counts `/` too. There may be many more folders than articles.
+pub fn count_folders(by_name: [ArticleId], articles: [Article]) -> Int {
+  var count = 1, previous: Str = ""
+  for id in by_name {
+    name = articles[id].name
+    for at, byte in name.bytes {
+      if byte == '/' and not previous.bytes.starts_with(name.bytes[..at + 1]) { count += 1 }
+    }
+
+    previous = name
+  }
+
+  count
 }
