@@ -63,6 +63,7 @@ A connection carries one request and its reply. Lines are UTF-8, and end in LF (
 | `want FOLDER/` | A topic too: every article whose name begins with `FOLDER/`, byte for byte, at any depth. `want /` is the whole encyclopedia. |
 | `have NAME REVISION` | I have all of this revision, and it was marked ready. |
 | `part NAME REVISION SIZE` | I have its first SIZE bytes, which may be all of them, but it wasn't marked ready. |
+| `refresh` | I've listed everything that I show. After my topics, bring all of it up to date. |
 | `go` | That's all. |
 
 | The server sends | Meaning |

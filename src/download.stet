@@ -95,17 +95,19 @@ pub fn Download.new(
   groups: Groups,
   by_name: [ArticleId],
   take topics: List<Topic>,
+  take refreshed: List<ArticleId>,
   take held: Holdings,
 ) -> Download {
   require held.articles.size == groups.requires.size
   proved require every topic in topics { topic.is_within(by_name, groups.group_of.size) }
+  proved require every article in refreshed { article < groups.group_of.size }
   claim result.route.groups == groups and result.route.by_name == by_name
-  claim result.route.topics == old topics
+  claim result.route.topics == old topics and result.route.refreshed == old refreshed
   claim result.route.finished_count == 0 and result.announced().size == 0
   claim identical(result.held, old held)
     and every article: ArticleId { not result.is_ready(article) }
 
-  Download { route: Route.new(groups, by_name, topics), held }
+  Download { route: Route.new(groups, by_name, topics, refreshed), held }
 }
 
 pub fn Download.next(edit self) -> Step {
@@ -157,7 +159,7 @@ pub fn Download.next(edit self) -> Step {
   claim if result is :piece(article, from, to) { @held.articles[article].is_piece(from, to) }
 
   // **Most wanted first.** What's sent is for the first article that isn't ready, in the first
-  // topic that has one.
+  // topic that has one, or else in the refresh.
   claim if result is :announce(article) | :piece(article, _, _) {
     @route.is_due(@route.groups.group_of[article])
       and @route.goals().find_where(goal => not @is_ready(goal)) == @route.goals_met
@@ -166,7 +168,8 @@ pub fn Download.next(edit self) -> Step {
   // **No loose ends.**
   claim if result is :finished(topic) { @is_finished(topic) }
   claim if result is :end {
-    every topic in @route.topics { @is_finished(topic) }
+    (every topic in @route.topics { @is_finished(topic) })
+      and every article in @route.refreshed { @is_ready(article) }
   }
 
   // **Each topic in its turn.** It gets one `finished`, and `end` comes after the last.
@@ -176,7 +179,9 @@ pub fn Download.next(edit self) -> Step {
     else => @route.finished_count == old @route.finished_count
   }
 
-  claim (result is :end) == (old @route.finished_count == @route.topics.size)
+  claim (result is :end)
+    == (old @route.finished_count == @route.topics.size
+      and old @route.goals_met == @route.refreshed.size)
 
   // **Progress.** Every other step, even a pass, leaves less to do. So `end` has to come.
   claim result is :end or @work_left() < (old self).work_left()

@@ -107,8 +107,8 @@ test "what's held at the right revision isn't sent again" {
 
 test "the background of a held article is brought up to date" {
   with_server(world, () => {
-    stale = each("have map 0123456789abcdef", "part map 0123456789abcdef 99")
-    expect download(["want harbor", holding("have", "harbor"), stale, "have gone 0123456789abcdef"])
+    older = each("have map 0123456789abcdef", "part map 0123456789abcdef 99")
+    expect download(["want harbor", holding("have", "harbor"), older, "have gone 0123456789abcdef"])
       == "map: @0 ready 1; finished harbor; end;"
   })
 }
@@ -311,6 +311,37 @@ test "a folder isn't finished if one of its articles can't be sent" {
   with_server(seven, () => {
     remove_file("lore/p/q/d")
     expect download(["want p/"]).ends_with("ready 2; p/q/d: error unreadable p/q/d;")
+  })
+}
+
+// ## Refreshes
+
+const stale = "0000000000000000"
+
+test "a refresh may be repeated, needs no topic, and is one word" {
+  with_server(seven, () => {
+    expect reply_to("refresh, refresh") == "end\n"
+    expect reply_to("refresh now") == "error bad-line\n"
+  })
+}
+
+test "a refresh brings what's shown up to date in the order of its names, with its background" {
+  with_server(seven, () => {
+    expect reply_to("refresh, have z {stale}, have p-old/e {stale}, have p/b f4289314f16c6de8")
+      == reply_of("p-old/e, ready 1, p/c, ready 1, map, ready 1, z, ready 1, end")
+  })
+}
+
+test "a refresh comes after the topics, and brings a part only if something needs it" {
+  with_server(seven, () => {
+    expect download([
+      "have p/a {stale}",
+      "part map ba7816bf8f01cfea 1",
+      "part z 79550890c766eaca 4",
+      "part p/b {stale} 4",
+      "refresh",
+      "want p/q/",
+    ]) == "p/q/d: @0 ready 1; finished p/q/; map: @1 ready 1; p/a: @0 ready 1; end;"
   })
 }
 

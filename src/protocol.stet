@@ -9,6 +9,7 @@ pub type Command =
   | want(name: Str)
   | have(name: Str, Revision)
   | part(name: Str, Revision, size: Size)
+  | refresh
   | go
 
 // The caller is sent `error` and this reason, and the connection is closed.
@@ -22,6 +23,7 @@ pub fn parse_command(line: [u8]) -> Command? {
     ["have", name, revision] if is_name(name) => :have(name, try parse_revision(revision))
     ["part", name, revision, size] if is_name(name) =>
       :part(name, try parse_revision(revision), try Size.of(try size.parse_digits(10)))
+    ["refresh"] => :refresh
     ["go"] => :go
     else => none
   }
@@ -40,6 +42,7 @@ pub spec fn spells(words: [[u8]], command: Command) -> Bool {
       and words[1] == name
       and spells_revision(words[2], revision)
       and value_of_digits(words[3], 10) == size
+    :refresh => words.size == 1 and words[0] == "refresh"
     :go => words.size == 1 and words[0] == "go"
   }
 }

@@ -32,6 +32,8 @@ test "a line that's nearly a command isn't taken for one" {
   expect parse_command(
     each(
       "Go",
+      "Refresh",
+      "refresh /",
       "wants a",
       "have a 0123456789abcde",
       "have a 0123456789abcdef01",

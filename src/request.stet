@@ -1,6 +1,7 @@
 // What a caller wants and holds, gathered from the lines of its request.
 import ./catalog { Catalog }
 import ./download { Download }
+import ./groups { ArticleId }
 import ./holdings { Holdings }
 import ./protocol { Refusal, command_of, max_line_size, parse_command }
 import ./topics { Topic }
@@ -13,10 +14,14 @@ pub type Request {
   pub readonly topics: Set<Topic> = Set(),  // most wanted first
   pub readonly unknown: Set<Text> = Set(),  // topics that stand for no article
   pub readonly held: Holdings,
+  pub readonly listed: Set<ArticleId> = Set(),  // those in a `have` line, at any revision
+  pub readonly is_refresh: Bool = false,
   pub readonly lines: ProofOnly<List<List<u8>>> = proof_only([]),  // those that it has accepted
 }
   claim @topics.keys() == topics_in(@lines, @catalog)
   claim are_holdings_in(@held, @lines, @catalog)
+  claim @is_refresh == asks_for_refresh(@lines)
+  claim every id: ArticleId { @listed.has(id) == is_listed(id, @lines, @catalog) }
   claim every name: Text {
     @unknown.has(name)
       == (@catalog.find_topic(name) is none
@@ -30,6 +35,26 @@ pub spec fn topics_in(lines: [List<u8>], catalog: Catalog) -> [Topic] {
   some(:want(name)) = command_of(line) else return earlier
   topic = catalog.find_topic(name) else return earlier
   if earlier.has(topic) { earlier } else { earlier + [topic] }
+}
+
+pub spec fn asks_for_refresh(lines: [List<u8>]) -> Bool {
+  any line in lines { command_of(line) == :refresh }
+}
+
+// Whether the caller says that it shows an article, at any revision.
+pub spec fn is_listed(id: Int, lines: [List<u8>], catalog: Catalog) -> Bool {
+  any line in lines {
+    command_of(line) is some(:have(name, _)) and catalog.find(name) is some(found) and found == id
+  }
+}
+
+// The articles to bring up to date after the topics, in the byte order of their names.
+pub spec fn refreshed_in(lines: [List<u8>], catalog: Catalog) -> [ArticleId] {
+  if asks_for_refresh(lines) {
+    catalog.by_name.filter(id => is_listed(id, lines, catalog))
+  } else {
+    []
+  }
 }
 
 // Whether the holdings are all that the lines say of the current revisions, and nothing more.
@@ -87,7 +112,7 @@ pub fn Request.add(edit self, line: List<u8>) -> Bool fails Refusal {
     some(:part(name, revision, size)) => @catalog.find(name) is some(id)
       and revision == @catalog.articles[id].revision
       and size > @catalog.articles[id].size
-    some(:have(_, _) | :go) => false
+    some(:have(_, _) | :refresh | :go) => false
   }
 
   // A caller may hold articles that have since been removed.
@@ -103,10 +128,14 @@ pub fn Request.add(edit self, line: List<u8>) -> Bool fails Refusal {
         fail Refusal { reason: "too-many-unknown" }
       }
     }
-    :have(name, revision) => if @catalog.find(name) is some(id) { @held.note_shown(id, revision) }
+    :have(name, revision) => if @catalog.find(name) is some(id) {
+      @held.note_shown(id, revision)
+      @listed.add(id)
+    }
     :part(name, revision, size) => if @catalog.find(name) is some(id) {
       @held.note_part(id, revision, size) catch _ { fail Refusal { reason: "oversized {name}" } }
     }
+    :refresh => @is_refresh = true
     :go => {}
   }
 
@@ -115,5 +144,6 @@ pub fn Request.add(edit self, line: List<u8>) -> Bool fails Refusal {
 }
 
 pub fn Request.into_download(take self) -> Download {
-  Download.new(@catalog.groups, @catalog.by_name, @topics.keys(), take @held)
+  refreshed = if @is_refresh { @catalog.by_name.filter(id => @listed.has(id)) } else { [] }
+  Download.new(@catalog.groups, @catalog.by_name, @topics.keys(), refreshed, take @held)
 }

@@ -1,5 +1,6 @@
-// The order of one download: topic by topic, a folder article by article, and each group after the
-// groups that it needs. It's worked out as the download goes, so a huge one starts at once.
+// The order of one download: topic by topic, a folder article by article, and then the articles of
+// a refresh. Each group comes after the groups that it needs. It's worked out as the download goes,
+// so a huge one starts at once.
 import ./groups { ArticleId, GroupId, Groups }
 import ./topics { Topic }
 
@@ -13,14 +14,16 @@ spec fn Visit.needs_left(self, groups: Groups) -> Int { groups.needs[@group].siz
 pub type Route {
   pub readonly groups: read Groups,
   pub readonly by_name: [ArticleId],
-  pub readonly topics: List<Topic>,  // most wanted first
+  pub readonly topics: List<Topic>,         // most wanted first
+  pub readonly refreshed: List<ArticleId>,  // those to take after the last topic
   pub readonly finished_count: Size = 0,
-  pub readonly goals_met: Size = 0,  // of the current topic's
+  pub readonly goals_met: Size = 0,  // of the current topic's, or else of the refresh's
   pub readonly given: Set<GroupId> = Set(),
   path: List<Visit> = [],  // starts at the current goal's group, and each needs the next
 }
   claim @finished_count <= @topics.size and @goals_met <= @goals().size
   claim every topic in @topics { topic.is_within(@by_name, @groups.group_of.size) }
+  claim every article in @refreshed { article < @groups.group_of.size }
   claim every i in 0..@finished_count {
     every article in @topics[i].articles(@by_name) { @has_given(article) }
   }
@@ -32,9 +35,10 @@ pub type Route {
     @goal_group() is some(goal) and is_path(@path, @groups, @given, goal)
   }
 
-// The articles of the most wanted topic that's still unfinished. Each is the goal in its turn.
+// The articles of the most wanted topic that's still unfinished, or those of the refresh if there's
+// no such topic. Each is the goal in its turn.
 pub spec fn Route.goals(self) -> [ArticleId] {
-  if @topics.get(@finished_count) is some(topic) { topic.articles(@by_name) } else { [] }
+  if @topics.get(@finished_count) is some(topic) { topic.articles(@by_name) } else { @refreshed }
 }
 
 pub spec fn Route.goal_group(self) -> GroupId? {
@@ -74,15 +78,25 @@ pub spec fn Route.stops_left(self) -> (Int, Int) {
 
 // Whether two routes are for the same request, however far along each of them is.
 pub spec fn Route.has_plan_of(self, other: Route) -> Bool {
-  @groups == other.groups and @by_name == other.by_name and @topics == other.topics
+  @groups == other.groups
+    and @by_name == other.by_name
+    and @topics == other.topics
+    and @refreshed == other.refreshed
 }
 
-pub fn Route.new(groups: Groups, by_name: [ArticleId], take topics: List<Topic>) -> Route {
+pub fn Route.new(
+  groups: Groups,
+  by_name: [ArticleId],
+  take topics: List<Topic>,
+  take refreshed: List<ArticleId>,
+) -> Route {
   proved require every topic in topics { topic.is_within(by_name, groups.group_of.size) }
-  claim result.groups == groups and result.by_name == by_name and result.topics == old topics
+  proved require every article in refreshed { article < groups.group_of.size }
+  claim result.groups == groups and result.by_name == by_name
+  claim result.topics == old topics and result.refreshed == old refreshed
   claim result.finished_count == 0 and result.goals_met == 0 and result.given.is_empty()
 
-  Route { groups, by_name, topics }
+  Route { groups, by_name, topics, refreshed }
 }
 
 pub fn Route.next(edit self) -> Stop {
@@ -100,7 +114,10 @@ pub fn Route.next(edit self) -> Stop {
     :goal_met => @finished_count == old @finished_count and old @goals_met < @goals().size
     :finished(topic) =>
       @finished_count == old @finished_count + 1 and topic == @topics[old @finished_count]
-    :end => @finished_count == old @finished_count and @finished_count == @topics.size
+    :end => @finished_count == old @finished_count
+      and @finished_count == @topics.size
+      and @goals_met == old @goals_met
+      and @goals_met == @refreshed.size
   }
 
   claim if result is :end {
@@ -111,8 +128,8 @@ pub fn Route.next(edit self) -> Stop {
 
   claim terminates
 
-  topic = @topics.get(@finished_count) else return :end
-  article = topic.article_at(@goals_met, @by_name) else {
+  article = @goal() else {
+    topic = @topics.get(@finished_count) else return :end
     @finished_count += 1
     @goals_met = 0
     return :finished(topic)
@@ -149,4 +166,11 @@ pub fn Route.next(edit self) -> Stop {
       }
     }
   }
+}
+
+fn Route.goal(self) -> ArticleId? {
+  claim result == @goals().get(@goals_met)
+
+  topic = @topics.get(@finished_count) else return @refreshed.get(@goals_met)
+  topic.article_at(@goals_met, @by_name)
 }

@@ -1,7 +1,7 @@
 // Lists each group's members, and each topic as it's finished.
 fn stops_for(requires: [List<ArticleId>], by_name: [ArticleId], topics: [Topic]) -> Text {
   groups = Groups.new(copy requires)
-  var route = Route.new(groups, by_name, copy topics), seen = List<Text>()
+  var route = Route.new(groups, by_name, copy topics, []), seen = List<Text>()
   loop {
     match route.next() {
       :group(group) => seen.push("{groups.members[group]}")

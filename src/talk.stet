@@ -7,7 +7,7 @@ import ./article { Article }
 import ./catalog { Catalog }
 import ./download { Download, Step }
 import ./protocol { Refusal, command_of }
-import ./request { Request, are_holdings_in, topics_in }
+import ./request { Request, are_holdings_in, refreshed_in, topics_in }
 import ./shelf
 import ./topics { count_folders }
 
@@ -19,7 +19,7 @@ pub fn options(catalog: Catalog) -> listener.Options {
   // At worst, a caller wants every folder, wants and holds every article, and they're all in one
   // chain or circle.
   folder_count = count_folders(catalog.by_name, catalog.articles)
-  memory = (2 << 20) + 220 * catalog.articles.size + 80 * folder_count
+  memory = (2 << 20) + 260 * catalog.articles.size + 80 * folder_count
   listener.Options {
     shutdown_timeout: 4s,
     memory_per_connection: memory,
@@ -29,11 +29,12 @@ pub fn options(catalog: Catalog) -> listener.Options {
 
 pub fn handle_connection(edit connection: Connection, catalog: Catalog, folder: Path) {
   // **The request.** A download starts from just what the caller's lines say, up to its `go`.
-  claim before Download.new(groups, by_name, topics, held) {
+  claim before Download.new(groups, by_name, topics, refreshed, held) {
     groups == catalog.groups
       and by_name == catalog.by_name
       and command_of(lines_read().last() else []) == :go
       and topics == topics_in(lines_read(), catalog)
+      and refreshed == refreshed_in(lines_read(), catalog)
       and are_holdings_in(held, lines_read(), catalog)
   }
 
