@@ -63,7 +63,7 @@ A connection carries one request and its reply. Lines are UTF-8, and end in LF (
 | `want FOLDER/` | A topic too: every article whose name begins with `FOLDER/`, byte for byte, at any depth. `want /` is the whole encyclopedia. |
 | `have NAME REVISION` | I have all of this revision, and it was marked ready. |
 | `part NAME REVISION SIZE` | I have its first SIZE bytes, which may be all of them, but it wasn't marked ready. |
-| `refresh` | I've listed everything that I show. After my topics, bring all of it up to date. |
+| `refresh` | I've listed everything that I show. Bring all of it up to date, and tell me what's gone. |
 | `go` | That's all. |
 
 | The server sends | Meaning |
@@ -73,17 +73,57 @@ A connection carries one request and its reply. Lines are UTF-8, and end in LF (
 | `piece NAME OFFSET SIZE CRC` | SIZE bytes follow, at most 65,536, and then an LF. CRC is their CRC-32, in hex. |
 | `ready COUNT` | Show the COUNT articles that were announced since the last `ready`, all at once. |
 | `finished NAME` | This topic and all of its background are ready. |
-| `end` | Every topic is finished. |
+| `gone NAME` | You listed this name, and no article has it. Go on showing it for now. |
+| `retire COUNT` | Hide and drop the COUNT articles just named by `gone`, all at once. |
+| `end` | Every topic is finished, and so is any refresh. |
 | `error REASON` | The reply stops here. All that came before it is good. |
 
 A folder's articles are taken in the byte order of their names, each after its background from any folder. They get no `finished` of their own. The folder gets one, when all of them are ready.
 
-A caller has three duties:
+A caller has these duties:
 - Keep pieces out of sight, and go on showing any older revision, until a whole `ready` line has come.
 - If a piece fails its check, drop it and hang up.
-- After an interruption, ask again with the same topics and what you now hold.
+- After an interruption, ask again with the same topics, any `refresh`, and what you now hold.
+- With `refresh`, give a `have` line for everything that you show, at whatever revision. An article that you leave out may still require one that's retired.
+- Go on showing a removed article until a whole `retire` line has come, whatever `unknown` and `gone` say. If the reply stops before that, forget its `gone` lines.
 
-Try again later after the reasons `busy`, `stopping` and `timeout`. `unreadable NAME` means that the file can't be read, is gone, or has changed since the server started. The rest are faults in the request: `bad-line`, `oversized NAME` for a `part` that's larger than its revision, and `too-many-unknown`.
+Try again later after the reasons `busy`, `stopping` and `timeout`. `unreadable NAME` means that the file can't be read, is gone, or has changed since the server started. The rest are faults in the request: `bad-line`, `oversized NAME` for a `part` that's larger than its revision, `too-many-unknown` and `too-many-gone`.
+
+## Keeping a copy up to date
+`refresh` may come anywhere before `go`, may be repeated, and needs no topic. After the last topic is finished, the server:
+1. Takes each existing article that has a `have` line, at any revision, as it would a topic. They come in the byte order of their names, with no `finished`. One that only has a `part` line isn't brought unless something needs it.
+2. Sends `gone` for each name in a `have` or `part` line that no article has, once each, in byte order.
+3. Sends `retire`, unless nothing is gone, and then `end`.
+
+A routine update is `want /` for what's new, `refresh`, and all that you hold. This caller has an older queen, no harbor, and a duel that has since been removed:
+
+    exec 3<>/dev/tcp/127.0.0.1/7070; cat >&3 <<END; cat <&3
+    want /
+    refresh
+    have events/duel 5d41402abc4b2a76
+    have events/salt-war 8055da0a07dccf34
+    have maps/ashen-coast.svg bb5a50bc90e982d5
+    have people/isolde 0f6b3c2e91d7a854
+    have timelines/third-age 06a5778e15f31313
+    go
+    END
+
+The duel is retired last, since the older queen may require it:
+
+    article people/isolde 736c1b4dd8d8fc02 135
+    piece people/isolde 0 135 7da487a2
+    …
+    ready 1
+    article places/dry-harbor db2b6e6a2a475c02 130
+    piece places/dry-harbor 0 130 e1a6afa8
+    …
+    ready 1
+    finished /
+    gone events/duel
+    retire 1
+    end
+
+A refresh can retire up to 50,000 different names, of up to 2,000,000 bytes in all. Past either limit, the topics and step 1 are still sent, and the reply ends in `error too-many-gone`, with no `gone` lines.
 
 ## What's proved
 These hold for every encyclopedia and request. They take the caller's word for what it holds, and what an article requires means the names that were found in it.

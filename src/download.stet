@@ -2,6 +2,7 @@
 import ./article { block_size }
 import ./groups { ArticleId, GroupId, Groups }
 import ./holdings { Holdings }
+import ./missing { Gone }
 import ./route { Route }
 import ./topics { Topic }
 
@@ -10,8 +11,13 @@ pub type Step =
   | piece(article: ArticleId, from: Size, to: Size)
   | ready(List<ArticleId>)  // the articles that were announced since the last such step
   | finished(Topic)
+  | gone(name: Text)
+  | retire(count: Size)
+  | too_many_gone
   | end
   | pass  // There's nothing to send this time. It lets a long silent stretch give way to others.
+
+pub fn Step.is_last(self) -> Bool { self is :end | :too_many_gone }
 
 // The group that's being sent.
 data Installment { group: GroupId, members_done: Size = 0, announced: List<ArticleId> = [] }
@@ -19,6 +25,8 @@ data Installment { group: GroupId, members_done: Size = 0, announced: List<Artic
 pub type Download {
   pub readonly route: Route,
   pub readonly held: Holdings,
+  pub readonly gone: Gone,
+  pub readonly closing_count: Size = 0,  // how many `gone` and `retire` steps there have been
   installment: Installment? = none,
 }
   claim @held.articles.size == @route.groups.requires.size
@@ -32,6 +40,7 @@ pub type Download {
 
   claim every i in 0..@route.finished_count { @is_finished(@route.topics[i]) }
   claim every i in 0..@route.goals_met { @is_ready(@route.goals()[i]) }
+  claim @closing_count <= closing_size(@gone)
   claim if @installment is some(installment) {
     @route.given.has(installment.group)
       and @route.is_due(installment.group)
@@ -50,23 +59,36 @@ pub spec fn Download.is_finished(self, topic: Topic) -> Bool {
   every article in topic.articles(@route.by_name) { @is_ready(article) }
 }
 
+// Whether all that the topics and the refresh ask for is ready.
+pub spec fn Download.is_all_ready(self) -> Bool {
+  (every topic in @route.topics { @is_finished(topic) })
+    and every article in @route.refreshed { @is_ready(article) }
+}
+
+// A `gone` for each name, and then a `retire` if there were any.
+pub spec fn closing_size(gone: Gone) -> Int {
+  if gone is :names(names) and names.size > 0 { names.size + 1 } else { 0 }
+}
+
 // The articles that the next `:ready` will be about.
 pub spec fn Download.announced(self) -> [ArticleId] {
   if @installment is some(installment) { installment.announced } else { [] }
 }
 
-// What's left to do: topics, then goals and groups, then members of the current group, and then the
-// current member's announcement and bytes. A part only grows when an earlier one shrinks.
+// What's left to do: topics and closing steps, then goals and groups, then members of the current
+// group, and then the current member's announcement and bytes. A part only grows when an earlier
+// one shrinks.
 pub spec fn Download.work_left(self) -> (Int, Int, Int, Int) {
   claim result.0 >= 0 and result.1 >= 0 and result.2 >= 0 and result.3 >= 0
 
   (topics_left, stops) = @route.stops_left()
-  installment = @installment else return (topics_left, stops, 0, 0)
+  markers = topics_left + closing_size(@gone) - @closing_count
+  installment = @installment else return (markers, stops, 0, 0)
   members = @route.groups.members[installment.group]
-  member = members.get(installment.members_done) else return (topics_left, stops, 1, 0)
+  member = members.get(installment.members_done) else return (markers, stops, 1, 0)
   announcements = if installment.announced.last() == member { 0 } else { 1 }
   bytes = @held.articles[member].size - @held.size_held(member)
-  (topics_left, stops, 1 + members.size - installment.members_done, announcements + bytes)
+  (markers, stops, 1 + members.size - installment.members_done, announcements + bytes)
 }
 
 spec fn Installment.is_on_track(self, members: [ArticleId], held: Holdings) -> Bool {
@@ -97,6 +119,7 @@ pub fn Download.new(
   take topics: List<Topic>,
   take refreshed: List<ArticleId>,
   take held: Holdings,
+  take gone: Gone,
 ) -> Download {
   require held.articles.size == groups.requires.size
   proved require every topic in topics { topic.is_within(by_name, groups.group_of.size) }
@@ -104,14 +127,15 @@ pub fn Download.new(
   claim result.route.groups == groups and result.route.by_name == by_name
   claim result.route.topics == old topics and result.route.refreshed == old refreshed
   claim result.route.finished_count == 0 and result.announced().size == 0
+  claim result.gone == old gone and result.closing_count == 0
   claim identical(result.held, old held)
     and every article: ArticleId { not result.is_ready(article) }
 
-  Download { route: Route.new(groups, by_name, topics, refreshed), held }
+  Download { route: Route.new(groups, by_name, topics, refreshed), held, gone }
 }
 
 pub fn Download.next(edit self) -> Step {
-  claim @route.has_plan_of(old @route)
+  claim @route.has_plan_of(old @route) and @gone == old @gone
   claim @held.articles == old @held.articles and @held.shown == old @held.shown
 
   // **Markers.** A marker covers what was announced since the last one, which is then ready. No
@@ -167,24 +191,36 @@ pub fn Download.next(edit self) -> Step {
 
   // **No loose ends.**
   claim if result is :finished(topic) { @is_finished(topic) }
-  claim if result is :end {
-    (every topic in @route.topics { @is_finished(topic) })
-      and every article in @route.refreshed { @is_ready(article) }
+  claim if result is :end | :too_many_gone { @is_all_ready() }
+
+  // **Retiring comes last.** Until then, an older revision that's shown may need what's gone.
+  claim if result is :gone(_) | :retire(_) { (old self).is_all_ready() }
+
+  // **Each name in its turn.** A `retire` covers all of them, and `end` waits for it.
+  claim match result {
+    :gone(name) => @gone is :names(names) and names.get(old @closing_count) == name
+    :retire(count) =>
+      @gone is :names(names) and count == names.size and count == old @closing_count and count > 0
+    :too_many_gone => @gone is :too_many
+    :end => @gone is :names(_) and @closing_count == closing_size(@gone)
+    else => true
   }
 
-  // **Each topic in its turn.** It gets one `finished`, and `end` comes after the last.
+  claim @closing_count == old @closing_count + if result is :gone(_) | :retire(_) { 1 } else { 0 }
+
+  // **Each topic in its turn.** It gets one `finished`, and the closing steps come after the last.
   claim match result {
     :finished(topic) => topic == @route.topics[old @route.finished_count]
       and @route.finished_count == old @route.finished_count + 1
     else => @route.finished_count == old @route.finished_count
   }
 
-  claim (result is :end)
+  claim (result is :gone(_) | :retire(_) | :too_many_gone | :end)
     == (old @route.finished_count == @route.topics.size
       and old @route.goals_met == @route.refreshed.size)
 
-  // **Progress.** Every other step, even a pass, leaves less to do. So `end` has to come.
-  claim result is :end or @work_left() < (old self).work_left()
+  // **Progress.** Every other step, even a pass, leaves less to do. So the last has to come.
+  claim result.is_last() or @work_left() < (old self).work_left()
   claim terminates
   claim never panics
 
@@ -196,7 +232,7 @@ pub fn Download.next(edit self) -> Step {
       }
       :goal_met => :pass
       :finished(topic) => :finished(topic)
-      :end => :end
+      :end => close(@gone, edit @closing_count)
     }
   }
 
@@ -208,6 +244,21 @@ pub fn Download.next(edit self) -> Step {
   announced = replace(edit installment.announced, [])
   @installment = none
   if announced.is_empty() { :pass } else { :ready(announced) }
+}
+
+// Takes the next step once everything is ready.
+fn close(gone: Gone, edit closing_count: Size) -> Step {
+  :names(names) = gone else return :too_many_gone
+  if names.is_empty() or closing_count > names.size { return :end }
+
+  step: Step = if names.get(closing_count) is some(name) {
+    :gone(name)
+  } else {
+    :retire(names.size)
+  }
+
+  closing_count += 1
+  step
 }
 
 // Takes the next step with the group's current member. One that the caller holds in full but

@@ -70,7 +70,7 @@ fn outline(reply: Str) -> Text {
     .filter_map(line => match line.words().list() {
       ["article", name, ..] => "{name}:"
       ["piece", _, offset, ..] => "@{offset}"
-      ["ready" | "finished" | "unknown" | "end" | "error", ..] => "{line};"
+      ["ready" | "finished" | "unknown" | "gone" | "retire" | "end" | "error", ..] => "{line};"
       else => none
     })
     .join(" ")
@@ -345,6 +345,75 @@ test "a refresh comes after the topics, and brings a part only if something need
   })
 }
 
+const with_removed =
+  "have war {stale}, have z {stale}, refresh, part duel {stale} 5, have war {stale}, want p/q/d"
+
+test "what's gone is named once, in order, and retired after all else is ready" {
+  with_server(seven, () => {
+    expect reply_to(with_removed) == reply_of(
+      "p/q/d, ready 1, finished p/q/d, map, ready 1, z, ready 1, gone duel, gone war, retire 2, end"
+    )
+    expect reply_to(with_removed.replace("refresh, ", ""))
+      == reply_of("p/q/d, ready 1, finished p/q/d, end")
+  })
+}
+
+test "a removed topic is unknown and then gone, and a refresh resumes a newer revision" {
+  with_server(seven, () => {
+    expect reply_to(
+      "want war, have war {stale}, have z {stale}, part z 79550890c766eaca 4, "
+        + "have map ba7816bf8f01cfea, part p/a 01c7af33c43dade8 3, refresh"
+    )
+      == "unknown war\narticle z 79550890c766eaca 15\n"
+        + "piece z 4 11 {crc.crc32(0, "ires: map\nz").hex(8)}\nires: map\nz\n"
+        + "ready 1\ngone war\nretire 1\nend\n"
+  })
+}
+
+test "only a name that's held can be gone, and a folder's name is no article's" {
+  with_server(seven, () => {
+    expect reply_to("want war, want x/, have p/ {stale}, part p {stale} 0, refresh")
+      == reply_of("unknown war, unknown x/, gone p, gone p/, retire 2, end")
+  })
+}
+
+test "nothing is retired by a refresh that can't send an article" {
+  with_server(seven, () => {
+    remove_file("lore/z")
+    expect reply_to(with_removed) == reply_of(
+      "p/q/d, ready 1, finished p/q/d, map, ready 1, article z 79550890c766eaca 15, error unreadable z"
+    )
+
+    send_sigterm()
+    start(arguments)
+    expect reply_to(with_removed)
+      == reply_of("p/q/d, ready 1, finished p/q/d, gone duel, gone war, gone z, retire 3, end")
+  })
+}
+
+// These names take up all the bytes that a refresh can retire.
+fn long_names() -> List<Text> { List.filled_by(2000, i => i.zero_pad(1000)) }
+
+fn have_lines(names: [Text]) -> List<Text> { names.map(name => "have {name} {stale}") }
+
+test "a refresh with too much to retire still brings what's shown up to date" {
+  with_server(seven, () => {
+    lines = have_lines(long_names() + ["x", "map"]) + ["want p/q/"]
+    expect download(lines + ["refresh"])
+      == "p/q/d: @0 ready 1; finished p/q/; map: @0 ready 1; error too-many-gone;"
+    expect download(lines) == "p/q/d: @0 ready 1; finished p/q/; end;"
+  })
+}
+
+test "a shutdown partway through what's gone retires nothing" {
+  with_server(seven, () => {
+    slow = stall("refresh\n{have_lines(long_names()).join("\n")}\ngo\n")
+    reply = read_through_shutdown(slow)
+    expect reply.starts_with("gone ") and reply.ends_with("\nerror stopping\n")
+    expect not reply.contains("retire")
+  })
+}
+
 // ## Lines that are nearly `requires:` lines
 
 fn near_miss_report(name: Str, line_number: Int) -> Text {
@@ -520,7 +589,15 @@ test "callers who download at once each get their own reply" {
   })
 }
 
-// This one is short, so that it's tried in many more orders.
+// These two are short, so that they're tried in many more orders.
+test "callers who refresh at once are each told only what they hold that's gone" {
+  with_server(world, () => {
+    requests = ["a", "b"].map(name => "have {name} {stale}\nrefresh\ngo\n")
+    together = simulate(only: [], () => tasks.map_index(2, i => ask(requests[i], "caller-{i}")))
+    expect together == ["gone a\nretire 1\nend\n", "gone b\nretire 1\nend\n"]
+  })
+}
+
 test "callers who ask at once don't share their topics or holdings" {
   with_server(world, () => {
     requests: List<Text> = ["want queen\ngo\n", "want harbor\n{holding("have", "map")}\ngo\n"]
@@ -538,6 +615,19 @@ fn stall(request: Str) -> net.Conn {
   socket
 }
 
+// Sends SIGTERM, and then reads the rest of a stalled reply.
+fn read_through_shutdown(slow: net.Conn) -> List<u8> {
+  var reply = List<u8>()
+  tasks.all(
+    () => {
+      _ = tasks.sleep(100ms)
+      while slow.next() is some(chunk) { reply.extend(chunk) }
+    },
+    () => send_sigterm(),
+  )
+  reply
+}
+
 test "a caller who stops reading doesn't hold up another" {
   with_server([("lore/atlas", "x".repeat(1 << 20)), ("lore/map", "abc")], () => {
     _slow = stall("want atlas\ngo\n")
@@ -550,14 +640,7 @@ test "a shutdown ends a download between messages, and it resumes after the rest
   with_server([("lore/atlas", atlas)], () => {
     slow = stall("want atlas\ngo\n")
     since = checkpoint()
-    var reply = List<u8>()
-    tasks.all(
-      () => {
-        _ = tasks.sleep(100ms)
-        while slow.next() is some(chunk) { reply.extend(chunk) }
-      },
-      () => send_sigterm(),
-    )
+    reply = read_through_shutdown(slow)
     expect since.exit_codes() == [0]
     expect reply.ends_with("x\nerror stopping\n")
 

@@ -3,10 +3,12 @@ import ./catalog { Catalog }
 import ./download { Download }
 import ./groups { ArticleId }
 import ./holdings { Holdings }
+import ./missing { Gone, Missing, can_retire, is_in_byte_order, with_name }
 import ./protocol { Refusal, command_of, max_line_size, parse_command }
 import ./topics { Topic }
 
-// The rest of a request is bounded by the size of the catalog, however many lines it has.
+// Missing names have limits of their own. The rest of a request is bounded by the size of the
+// catalog, however many lines it has.
 const max_unknown_topics = 1000
 
 pub type Request {
@@ -15,6 +17,7 @@ pub type Request {
   pub readonly unknown: Set<Text> = Set(),  // topics that stand for no article
   pub readonly held: Holdings,
   pub readonly listed: Set<ArticleId> = Set(),  // those in a `have` line, at any revision
+  pub readonly missing: Missing = Missing.new(),
   pub readonly is_refresh: Bool = false,
   pub readonly lines: ProofOnly<List<List<u8>>> = proof_only([]),  // those that it has accepted
 }
@@ -22,6 +25,7 @@ pub type Request {
   claim are_holdings_in(@held, @lines, @catalog)
   claim @is_refresh == asks_for_refresh(@lines)
   claim every id: ArticleId { @listed.has(id) == is_listed(id, @lines, @catalog) }
+  claim @missing.stands_for(missing_in(@lines, @catalog))
   claim every name: Text {
     @unknown.has(name)
       == (@catalog.find_topic(name) is none
@@ -54,6 +58,26 @@ pub spec fn refreshed_in(lines: [List<u8>], catalog: Catalog) -> [ArticleId] {
     catalog.by_name.filter(id => is_listed(id, lines, catalog))
   } else {
     []
+  }
+}
+
+// The names in `have` and `part` lines that no article has, once each.
+pub spec fn missing_in(lines: [List<u8>], catalog: Catalog) -> [Text] {
+  line = lines.last() else return []
+  earlier = missing_in(lines[..lines.size - 1], catalog)
+  some(:have(name, _) | :part(name, _, _)) = command_of(line) else return earlier
+  if catalog.find(name) is none { with_name(earlier, name) } else { earlier }
+}
+
+// Whether this is what the lines ask to have retired.
+pub spec fn is_gone_in(gone: Gone, lines: [List<u8>], catalog: Catalog) -> Bool {
+  if not asks_for_refresh(lines) { return gone is :names(names) and names.size == 0 }
+
+  missing = missing_in(lines, catalog)
+  match gone {
+    :names(names) =>
+      can_retire(missing) and is_permutation(names, missing) and is_in_byte_order(names)
+    :too_many => not can_retire(missing)
   }
 }
 
@@ -131,9 +155,13 @@ pub fn Request.add(edit self, line: List<u8>) -> Bool fails Refusal {
     :have(name, revision) => if @catalog.find(name) is some(id) {
       @held.note_shown(id, revision)
       @listed.add(id)
+    } else {
+      @missing.add(name)
     }
     :part(name, revision, size) => if @catalog.find(name) is some(id) {
       @held.note_part(id, revision, size) catch _ { fail Refusal { reason: "oversized {name}" } }
+    } else {
+      @missing.add(name)
     }
     :refresh => @is_refresh = true
     :go => {}
@@ -145,5 +173,6 @@ pub fn Request.add(edit self, line: List<u8>) -> Bool fails Refusal {
 
 pub fn Request.into_download(take self) -> Download {
   refreshed = if @is_refresh { @catalog.by_name.filter(id => @listed.has(id)) } else { [] }
-  Download.new(@catalog.groups, @catalog.by_name, @topics.keys(), refreshed, take @held)
+  gone: Gone = if @is_refresh { (take @missing).into_gone() } else { :names([]) }
+  Download.new(@catalog.groups, @catalog.by_name, @topics.keys(), refreshed, take @held, gone)
 }

@@ -7,7 +7,7 @@ import ./article { Article }
 import ./catalog { Catalog }
 import ./download { Download, Step }
 import ./protocol { Refusal, command_of }
-import ./request { Request, are_holdings_in, refreshed_in, topics_in }
+import ./request { Request, are_holdings_in, is_gone_in, refreshed_in, topics_in }
 import ./shelf
 import ./topics { count_folders }
 
@@ -17,9 +17,9 @@ const max_batch_steps = 1000
 
 pub fn options(catalog: Catalog) -> listener.Options {
   // At worst, a caller wants every folder, wants and holds every article, and they're all in one
-  // chain or circle.
+  // chain or circle. It also lists as many missing names as a refresh can retire.
   folder_count = count_folders(catalog.by_name, catalog.articles)
-  memory = (2 << 20) + 260 * catalog.articles.size + 80 * folder_count
+  memory = (8 << 20) + 260 * catalog.articles.size + 80 * folder_count
   listener.Options {
     shutdown_timeout: 4s,
     memory_per_connection: memory,
@@ -29,13 +29,14 @@ pub fn options(catalog: Catalog) -> listener.Options {
 
 pub fn handle_connection(edit connection: Connection, catalog: Catalog, folder: Path) {
   // **The request.** A download starts from just what the caller's lines say, up to its `go`.
-  claim before Download.new(groups, by_name, topics, refreshed, held) {
+  claim before Download.new(groups, by_name, topics, refreshed, held, gone) {
     groups == catalog.groups
       and by_name == catalog.by_name
       and command_of(lines_read().last() else []) == :go
       and topics == topics_in(lines_read(), catalog)
       and refreshed == refreshed_in(lines_read(), catalog)
       and are_holdings_in(held, lines_read(), catalog)
+      and is_gone_in(gone, lines_read(), catalog)
   }
 
   // **No gaps.** The download doesn't go on past a piece that couldn't be read.
@@ -88,7 +89,9 @@ fn fill_batch(
   claim batch == old batch + bytes_encoded()
   claim before Download.next(_) { shelf.read_piece never failed }
   claim if succeeds { shelf.read_piece never failed }
-  claim if succeeds { result == (last Download.next returned :end) }
+  claim if succeeds {
+    result == (last Download.next returned :end | :too_many_gone)
+  }
 
   // What this batch announces is checked before its marker, even if that's in a later batch.
   claim before encode(step, _, _) {
@@ -109,7 +112,7 @@ fn fill_batch(
     invariant encode.calls.size == Download.next.calls.size
     invariant batch == old batch + bytes_encoded()
     invariant shelf.read_piece never failed
-    invariant not (last Download.next returned :end)
+    invariant not (last Download.next returned :end | :too_many_gone)
     invariant every id in download.announced() {
       (old download).announced().has(id) or is_checked(id, catalog, folder)
     }
@@ -123,7 +126,7 @@ fn fill_batch(
       shelf.check_size(folder, article) catch e { fail report_unreadable(article, e) }
     }
 
-    if step is :end { return true }
+    if step.is_last() { return true }
     if batch.size >= full_batch_size { break }
   }
 
@@ -182,6 +185,9 @@ fn encode(step: Step, catalog: Catalog, folder: Path) -> List<u8> {
       :piece(_, _, _) => result.starts_with("piece ")
       :ready(articles) => result == "ready {articles.size}\n".bytes
       :finished(topic) => result == "finished {catalog.name_of(topic)}\n".bytes
+      :gone(name) => result == "gone {name}\n".bytes
+      :retire(count) => result == "retire {count}\n".bytes
+      :too_many_gone => result == "error too-many-gone\n".bytes
       :end => result == "end\n".bytes
       :pass => result.size == 0
     }
@@ -199,6 +205,9 @@ fn encode(step: Step, catalog: Catalog, folder: Path) -> List<u8> {
     }
     :ready(articles) => "ready {articles.size}\n".into_bytes()
     :finished(topic) => "finished {catalog.name_of(topic)}\n".into_bytes()
+    :gone(name) => "gone {name}\n".into_bytes()
+    :retire(count) => "retire {count}\n".into_bytes()
+    :too_many_gone => copy "error too-many-gone\n".bytes
     :end => copy "end\n".bytes
     :pass => []
   }
