@@ -5,7 +5,10 @@ import sha256
 
 pub data Held { revision: Text, size: Int, bytes: List<u8> = [] }
 
-pub type Caller { pub readonly shown: Map<Text, Held> = Map(), staged: Map<Text, Held> = Map() }
+pub type Caller {
+  pub readonly shown: Map<Text, Held> = Map(),
+  pub readonly staged: Map<Text, Held> = Map(),
+}
 
 pub fn Caller.new() -> Caller { Caller {} }
 
@@ -34,7 +37,7 @@ pub fn Caller.request(self, topics: [Text]) -> Text {
 // Takes in a reply, which may be cut off anywhere. Calls `inspect` after each whole message, with
 // the words of its line.
 pub fn Caller.receive(edit self, reply: [u8], inspect: fn(Caller, [Str])) {
-  var rest = reply, announced = List<Text>()
+  var rest = reply, announced = List<Text>(), gone = List<Text>()
   loop {
     (line, after) = rest.cut('\n')
     rest = after else return
@@ -56,7 +59,17 @@ pub fn Caller.receive(edit self, reply: [u8], inspect: fn(Caller, [Str])) {
         for name in announced { @show(name) }
         announced.clear()
       }
-      ["finished", _] | ["end"] => expect announced.is_empty()
+      ["gone", name] => {
+        expect @shown.has(name) or @staged.has(name)
+        gone.push(name)
+      }
+      ["retire", count] => {
+        expect number(count) == gone.size and gone.size > 0 and announced.is_empty()
+        @shown.retain((name, _) => not gone.has(name))
+        @staged.retain((name, _) => not gone.has(name))
+        gone.clear()
+      }
+      ["finished", _] | ["end"] => expect announced.is_empty() and gone.is_empty()
       else => panic("an unexpected line: {words}")
     }
 

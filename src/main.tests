@@ -7,6 +7,7 @@ import server/scenarios {
   write_bytes_until, write_file,
 }
 import ./caller { Caller, revision_of }
+import ./edition { Edition, Wanted }
 import ./plain { Id, are_in_a_circle, article_count, background }
 import ./texts { Scrap, in_each_encoding, in_utf16, plain_near_miss_in, text_of }
 
@@ -694,14 +695,17 @@ fn is_finished(caller: Caller, links: [(Id, Id)], topic: Int) -> Bool {
   background(links, topic).all(article => is_current(caller, links, article))
 }
 
-// Checks the rules of NOTES.md after a message.
-fn check_rules(caller: Caller, words: [Str], links: [(Id, Id)], topics: [Id]) {
-  // Whichever revision is visible, so is everything that it names.
+// Whichever revision is visible, so is everything that it names.
+fn check_background(caller: Caller) {
   for _, held in caller.shown {
     (first_line, _) = held.bytes.utf8_lossy().cut('\n')
     for name in first_line.words().list()[1..] { expect caller.shown.has(name) }
   }
+}
 
+// Checks the rules of NOTES.md after a message.
+fn check_rules(caller: Caller, words: [Str], links: [(Id, Id)], topics: [Id]) {
+  check_background(caller)
   match words {
     ["article" | "piece", name, ..] => {
       topic = topics.first_where(topic => not is_finished(caller, links, topic))
@@ -830,6 +834,115 @@ test "a download can be cut at any byte, and finished by the next" {
       download_until(edit caller, links, [0, 3], cut)
       download_until(edit caller, links, [0, 3], 1 << 20)
       expect caller.shown.size == 4
+    }
+  })
+}
+
+// ## Generated encyclopedias with folders, whose articles come and go
+
+fn publish_edition(current: Edition) {
+  send_sigterm()
+  for name in edition.names {
+    // A file has to be there to be removed.
+    write_file("lore/{name}", current.contents(name) else "")
+    if not current.has(name) { remove_file("lore/{name}") }
+  }
+
+  start(arguments)
+}
+
+// Like `download_until`, but with any kind of topic, and perhaps a refresh.
+fn update_until(
+  edit caller: Caller,
+  current: Edition,
+  wanted: [Wanted],
+  is_refresh: Bool,
+  size: Size,
+) {
+  topics = Set.of(wanted.map(topic => "{topic.text}")).keys()
+  known = topics.filter(topic => not current.articles_of(topic).is_empty())
+  unknown_lines = topics.filter(topic => not known.has(topic)).map(topic => "unknown {topic}\n")
+  var goals = known.flat_map(topic => current.articles_of(topic))
+  var markers = known.map(topic => "finished {topic}")
+  if is_refresh {
+    goals.extend(caller.shown.keys().filter(name => current.has(name)).sorted())
+    gone = Set.of(caller.shown.keys() + caller.staged.keys())
+      .keys()
+      .filter(name => not current.has(name))
+    markers.extend(gone.sorted().map(name => "gone {name}"))
+    if not gone.is_empty() { markers.push("retire {gone.size}") }
+  }
+
+  request = caller.request(wanted.map(topic => "{topic.text}"))
+  reply = ask(if is_refresh { "refresh\n{request}" } else { request })
+  expect reply.lines()
+      .filter(line => line.cut(' ').0 is "finished" | "gone" | "retire" | "end")
+      .join("; ")
+    == (markers + ["end"]).join("; ")
+
+  rest = reply.strip_prefix(unknown_lines.join("")) else panic("an unknown topic wasn't reported")
+  caller.receive(rest.bytes.first_items(size), (now, words) => {
+    check_background(now)
+    next_goal = goals.first_where(goal => not current.is_ready(now, goal))
+    match words {
+      ["article" | "piece", name, ..] =>
+        expect next_goal is some(goal) and current.background_of(goal).has(name)
+      ["finished", topic] =>
+        expect current.articles_of(topic).all(name => current.is_ready(now, name))
+      ["gone" | "retire" | "end", ..] => expect next_goal is none
+      else => {}
+    }
+
+    if words is ["end"] and is_refresh {
+      expect now.shown.all((name, _) => current.is_ready(now, name))
+    }
+  })
+}
+
+type Turn = connect(topics: List<Wanted>, is_refresh: Bool, cut: Cut?) | link(Id, Id) | remove(Id)
+
+test "the rules hold as articles come and go, through interrupted folders and refreshes" (
+  first: [(Id, Id)],
+  first_cut: Cut,
+  turns: [Turn],
+) {
+  with_server([("lore/.keep", "")], () => {
+    var current = Edition.new(first), caller = Caller.new()
+    publish_edition(current)
+    update_until(edit caller, current, [:everything], false, first_cut)
+    for turn in turns {
+      match turn {
+        :connect(topics, is_refresh, cut) =>
+          update_until(edit caller, current, topics, is_refresh, cut else (1 << 20))
+        :link(from, to) => current.link(from, to)
+        :remove(id) => current.remove(id)
+      }
+
+      if turn is not :connect(_, _, _) { publish_edition(current) }
+    }
+
+    // A routine update leaves an exact copy.
+    update_until(edit caller, current, [:everything], true, 1 << 20)
+    expect caller.shown.keys().sorted() == current.articles_of("/") and caller.staged.is_empty()
+  })
+}
+
+test "a refresh can be cut at any byte, and finished by the next" {
+  with_server([("lore/.keep", "")], () => {
+    // At first, p/a requires p/b, which requires map, which requires z. The last two are removed.
+    var current = Edition.new([(2, 4), (4, 1), (6, 2)]), before = Caller.new()
+    publish_edition(current)
+    update_until(edit before, current, [:inner_article], false, 1 << 20)
+    current.remove(4)
+    current.remove(1)
+    current.link(2, 0)
+    publish_edition(current)
+
+    for cut in 0..=ask("refresh\n{before.request([])}").size {
+      var caller = copy before
+      update_until(edit caller, current, [], true, cut)
+      update_until(edit caller, current, [], true, 1 << 20)
+      expect caller.shown.keys().sorted() == ["p/a", "p/b", "p/q/d"]
     }
   })
 }

@@ -1,0 +1,64 @@
+// A small encyclopedia with folders, whose articles come and go, and slow, plain ways to ask what a
+// caller should have of it.
+import ./caller { Caller }
+import ./plain { Id, background }
+
+// Their order isn't that of their names, and some sort on either side of a folder's slash.
+pub const names: List<Text> = ["p/q/d", "z", "p/b", "p-old/e", "map", "p/q.txt", "p/a"]
+
+pub table Wanted | text: Str {
+  everything     | "/"
+  outer_folder   | "p/"
+  inner_folder   | "p/q/"
+  other_folder   | "p-old/"
+  no_folder      | "x/"
+  no_article     | "p"
+  inner_article  | "p/a"
+  outer_article  | "z"
+}
+
+pub type Edition { links: List<(Id, Id)>, removed: Set<Int> = Set() }
+
+pub fn Edition.new(links: [(Id, Id)]) -> Edition { Edition { links } }
+
+// Either article is brought back if it had been removed.
+pub fn Edition.link(edit self, from: Id, to: Id) {
+  @links.push((from, to))
+  @removed.retain(id => id != from and id != to)
+}
+
+// The articles that required it are rewritten, so that there are no loose ends.
+pub fn Edition.remove(edit self, id: Id) {
+  @links.retain(link => link.0 != id and link.1 != id)
+  @removed.add(id)
+}
+
+pub fn Edition.contents(self, name: Str) -> Text? {
+  id = try names.find(name)
+  if @removed.has(id) { return none }
+
+  required = @links.filter(link => link.0 == id).map(link => names[link.1])
+  if required.is_empty() { "Untitled" } else { "requires: {required.join(" ")}" }
+}
+
+pub fn Edition.has(self, name: Str) -> Bool { @contents(name) is not none }
+
+// The articles that a `want` line asks for, in byte order.
+pub fn Edition.articles_of(self, topic: Str) -> List<Text> {
+  names
+    .filter(name => @has(name))
+    .filter(
+      name => topic == "/" or name == topic or (topic.ends_with("/") and name.starts_with(topic))
+    )
+    .sorted()
+}
+
+// The article itself, and all that it requires.
+pub fn Edition.background_of(self, name: Str) -> List<Text> {
+  background(@links, names.find(name) else panic("a bad name")).map(id => names[id])
+}
+
+// Whether the caller shows the current revision of an article, and of all its background.
+pub fn Edition.is_ready(self, caller: Caller, name: Str) -> Bool {
+  @background_of(name).all(other => @contents(other) is some(text) and caller.shows(other, text))
+}
