@@ -19,7 +19,7 @@ pub fn options(catalog: Catalog) -> listener.Options {
   // At worst, a caller wants every folder, wants and holds every article, and they're all in one
   // chain or circle. It also lists as many missing names as a refresh can retire.
   folder_count = count_folders(catalog.by_name, catalog.articles)
-  memory = (8 << 20) + 260 * catalog.articles.size + 80 * folder_count
+  memory = (10 << 20) + 220 * catalog.articles.size + 120 * folder_count
   listener.Options {
     shutdown_timeout: 4s,
     memory_per_connection: memory,

@@ -1,6 +1,6 @@
-// Sends the built server the request that needs the most memory. It wants and holds every article
-// of a large encyclopedia, which is one long chain that rests on one large circle, and it names as
-// many unknown topics as it may.
+// Sends the built server the request that needs the most memory. It wants, holds and refreshes
+// every article of a large encyclopedia, which is one long chain that rests on one large circle. It
+// names as many unknown topics as it may, and as many missing articles as a refresh can retire.
 import codec
 import exec
 import io
@@ -12,6 +12,8 @@ import server/listener
 const article_count = 100_000
 const circle_size = article_count / 2
 const unknown_count = 1000
+const gone_count = 50_000
+const stale = "0000000000000000"
 
 fn contents_of(article: Int) -> Text {
   "requires: {if article == 0 { circle_size - 1 } else { article - 1 }}\n"
@@ -23,9 +25,11 @@ fn request() -> Text {
     contents = contents_of(article)
     lines.push("want {article}")
     lines.push("part {article} {codec.hex(sha256.sha256(contents)[..8])} {contents.size}")
+    lines.push("have {article} {stale}")
   }
 
-  "{lines.join("\n")}\ngo\n"
+  for i in 0..gone_count { lines.push("have {i.zero_pad(40)} {stale}") }
+  "{lines.join("\n")}\nwant /\nrefresh\ngo\n"
 }
 
 fn main() {
@@ -55,7 +59,9 @@ fn main() {
     ("unknown", unknown_count),
     ("article", article_count),
     ("ready", 1 + article_count - circle_size),
-    ("finished", article_count),
+    ("finished", article_count + 1),
+    ("gone", gone_count),
+    ("retire", 1),
     ("end", 1),
   ])
   if counts != expected { panic("the reply had {counts}") }
