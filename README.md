@@ -131,17 +131,22 @@ These hold for every encyclopedia and request. They take the caller's word for w
 **The start** (src/catalog.stet)
 - No index is made of articles in which a near miss was found, and the refusal lists each of them. Nothing but a near miss or a loose end is refused at that point. Finding the near misses, and printing them, is only tested.
 
-**The request** (src/request.stet, src/protocol.stet and src/talk.stet)
-- A download starts from just the topics and holdings of the request's lines, up to `go`. Each topic has the place of its first line, and other revisions count for nothing.
+**The request** (src/request.stet, src/protocol.stet, src/catalog.stet, src/topics.stet, src/missing.stet and src/talk.stet)
+- A download starts from just the topics and holdings of the request's lines, up to `go`. Each topic has the place of its first line, and the bytes of other revisions count for nothing.
+- A folder stands for just the articles whose names begin with it, in byte order. It's only taken as unknown if it has none.
+- A refresh takes just the existing articles that have a `have` line, in byte order. What's gone is just the names in `have` and `part` lines that no article has, once each, in byte order, so it's nothing that a current revision requires. It's too many exactly when it's past one of the two limits, and no more names than those allow are ever kept.
+- Without `refresh`, nothing is added to the topics, and nothing is gone.
 - A line is only ever taken for the command that its words spell. A command is refused only as `oversized` or `too-many-unknown`, and only for the reasons given above and in NOTES.md. That every well-formed line is recognized is only tested.
 
 **The messages that the server chooses** (src/download.stet)
 - When an article is marked ready, the caller has all of it. Everything that it requires is whole and ready too, and so on all the way down.
 - Articles in a circle of references become ready in the same step. Its marker covers all of them but those that the caller already shows.
 - A piece begins exactly where the caller's bytes of that revision end, and lies within one block of 65,536 bytes. An article is announced at most once, and not at all if the caller shows it at the right revision.
-- All that's sent belongs to the group of the most wanted topic that isn't ready, or to a group that this one depends on.
-- Each topic gets one `finished`, in order, and only when it's ready. `end` comes only after the last.
-- The choosing can't stall or panic. Every step leaves less to do, so a download that isn't stopped reaches `end`.
+- Articles are taken in order: topic by topic, a folder's one by one, and then the refresh's. All that's sent belongs to the group of the first that isn't ready, or to a group that this one depends on.
+- Each topic gets one `finished`, in order, and only when it's ready. For a folder, that means every article in it.
+- `gone`, `retire`, `too-many-gone` and `end` come only after the last `finished`, when every article of the refresh is ready too. So by a `retire` or a refresh's `end`, each article in a `have` line is either ready at the server's revision, or among those that are gone.
+- Each name that's gone gets one `gone`, in order, and then one `retire` counts them all, if there were any. `end` waits for that. If there are too many, none of the three comes.
+- The choosing can't stall or panic. Every step leaves less to do, so a download that isn't stopped reaches `end` or `too-many-gone`.
 
 **The bytes** (src/article.stet, src/shelf.stet and src/talk.stet)
 - An article's size, revision and block fingerprints are those of its file, if that doesn't change while the server reads it at the start.
@@ -161,4 +166,4 @@ The graph library finds the circles. That its groups can be put in order is chec
 - The layout of the `article` and `piece` messages, with the CRC that a piece carries, and the `unknown` lines.
 - Sending the batches, the reason in each `error`, timeouts, shutting down and memory.
 
-The tests include a caller that checks the rules after every message, on generated encyclopedias that are edited between interrupted downloads. test/run.stet runs the built server with 20,000 articles and eight callers that check every byte and keep hanging up. test/largest_request.stet sends it a request that wants and holds 100,000 articles.
+The tests include a caller that checks the rules after every message, on generated encyclopedias whose articles are edited, added and removed between interrupted downloads and refreshes. test/run.stet runs the built server with 20,000 articles and eight callers that check every byte and keep hanging up. test/largest_request.stet sends it a request that wants, holds and refreshes 100,000 articles, and test/refresh.stet sends refreshes at and past the limits on what's gone.

@@ -74,10 +74,18 @@ pub fn Catalog.find(self, name: Str) -> ArticleId? {
 
 // What a `want` line with this name stands for. Returns none if that's no articles at all.
 pub fn Catalog.find_topic(self, name: Str) -> Topic? {
-  claim (result is none) == every article in @articles { not is_wanted(article.name, name) }
   claim if result is some(topic) {
-    @name_of(topic) == name and every id, article in @articles {
-      topic.articles(@by_name).has(id) == is_wanted(article.name, name)
+    @name_of(topic) == name and topic.is_within(@by_name, @articles.size)
+  }
+
+  // **Whole folders.** A folder stands for all of its articles, and for no others.
+  claim match result {
+    some(:article(id)) => not name.ends_with("/") and @articles[id].name == name
+    some(:folder(folder)) => name.ends_with("/") and every id, article in @articles {
+      Topic.folder(folder).articles(@by_name).has(id) == is_in_folder(article.name, name)
+    }
+    none => every article in @articles {
+      if name.ends_with("/") { not is_in_folder(article.name, name) } else { article.name != name }
     }
   }
 
@@ -86,11 +94,6 @@ pub fn Catalog.find_topic(self, name: Str) -> Topic? {
   } else {
     :article(try @find(name))
   }
-}
-
-// Whether a `want` line with the name `topic` asks for the article that has this name.
-pub spec fn is_wanted(name: [u8], topic: [u8]) -> Bool {
-  if topic.last() == '/' { is_in_folder(name, topic) } else { name == topic }
 }
 
 pub fn Catalog.name_of(self, topic: Topic) -> Str {

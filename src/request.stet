@@ -22,6 +22,7 @@ pub type Request {
   pub readonly lines: ProofOnly<List<List<u8>>> = proof_only([]),  // those that it has accepted
 }
   claim @topics.keys() == topics_in(@lines, @catalog)
+  claim every topic in @topics { topic.is_within(@catalog.by_name, @catalog.articles.size) }
   claim are_holdings_in(@held, @lines, @catalog)
   claim @is_refresh == asks_for_refresh(@lines)
   claim every id: ArticleId { @listed.has(id) == is_listed(id, @lines, @catalog) }
@@ -63,6 +64,16 @@ pub spec fn refreshed_in(lines: [List<u8>], catalog: Catalog) -> [ArticleId] {
 
 // The names in `have` and `part` lines that no article has, once each.
 pub spec fn missing_in(lines: [List<u8>], catalog: Catalog) -> [Text] {
+  claim every name in result {
+    every article in catalog.articles { article.name != name }
+  }
+
+  claim every line in lines {
+    if command_of(line) is some(:have(name, _) | :part(name, _, _)) {
+      result.has(name) or catalog.find(name) is not none
+    }
+  }
+
   line = lines.last() else return []
   earlier = missing_in(lines[..lines.size - 1], catalog)
   some(:have(name, _) | :part(name, _, _)) = command_of(line) else return earlier
@@ -110,6 +121,31 @@ pub spec fn says_held(line: List<u8>, catalog: Catalog, id: Int) -> Int {
     some(:part(name, revision, size))
       if catalog.find(name) == id and revision == article.revision => size
     else => 0
+  }
+}
+
+// **Nothing that exists is gone,** and so nothing that a current revision requires is either.
+pub proof fn gone_is_not_needed(gone: List<Text>, lines: [List<u8>], catalog: Catalog) {
+  require is_gone_in(:names(gone), lines, catalog)
+  claim every article in catalog.articles {
+    not gone.has(article.name) and every name in article.requires { not gone.has(name) }
+  }
+}
+
+// **No older revision is left.** By the time of a `retire` or an `end`, each article that the
+// caller showed is either among those that are gone, or ready at the server's revision.
+pub proof fn refresh_leaves_nothing_old(
+  download: Download,
+  gone: List<Text>,
+  lines: [List<u8>],
+  catalog: Catalog,
+) {
+  require asks_for_refresh(lines), is_gone_in(:names(gone), lines, catalog)
+  require download.route.refreshed == refreshed_in(lines, catalog), download.is_all_ready()
+  claim every line in lines {
+    if command_of(line) is some(:have(name, _)) {
+      gone.has(name) or (catalog.find(name) is some(id) and download.is_ready(id))
+    }
   }
 }
 
@@ -172,7 +208,16 @@ pub fn Request.add(edit self, line: List<u8>) -> Bool fails Refusal {
 }
 
 pub fn Request.into_download(take self) -> Download {
-  refreshed = if @is_refresh { @catalog.by_name.filter(id => @listed.has(id)) } else { [] }
+  claim result.held.articles == (old @catalog).articles and result.announced().size == 0
+
+  refreshed = @refreshed()
   gone: Gone = if @is_refresh { (take @missing).into_gone() } else { :names([]) }
   Download.new(@catalog.groups, @catalog.by_name, @topics.keys(), refreshed, take @held, gone)
+}
+
+fn Request.refreshed(self) -> List<ArticleId> {
+  claim result == refreshed_in(@lines, @catalog)
+  claim every id in result { id < @catalog.articles.size }
+
+  if @is_refresh { @catalog.by_name.filter(id => @listed.has(id)) } else { [] }
 }

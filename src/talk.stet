@@ -54,23 +54,42 @@ pub fn handle_connection(edit connection: Connection, catalog: Catalog, folder: 
     request = read_request(edit connection, catalog)
     for name in request.unknown { batch.extend("unknown {name}\n") }
 
-    var download = request.into_download()
-    while not fill_batch(edit batch, edit download, catalog, folder) {
-      // This keeps the proof that there are no gaps short.
-      invariant shelf.read_piece never failed
-      invariant every id in download.announced() { is_checked(id, catalog, folder) }
-
-      connection.send(batch)
-      batch.clear()
-
-      // A download may take hours and can be resumed, so a shutdown doesn't wait for it.
-      if not tasks.yield_now() or listener.is_draining() { fail Refusal { reason: "stopping" } }
-    }
+    send_download(edit connection, edit batch, request.into_download(), catalog, folder)
   } catch Refusal(refusal) {
     batch.extend("error {refusal.reason}\n")
   }
 
   connection.send(batch)
+}
+
+// Leaves the last batch unsent, so that an error can be added to it.
+fn send_download(
+  edit connection: Connection,
+  edit batch: List<u8>,
+  take download: Download,
+  catalog: Catalog,
+  folder: Path,
+) {
+  proved require download.held.articles == catalog.articles and download.announced().size == 0
+  claim before Download.next(_) { shelf.read_piece never failed }
+  claim before encode(step, _, _) {
+    if step is :ready(articles) {
+      every id in articles { is_checked(id, catalog, folder) }
+    }
+  }
+
+  while not fill_batch(edit batch, edit download, catalog, folder) {
+    // This keeps the proof that there are no gaps short.
+    invariant shelf.read_piece never failed
+    invariant download.held.articles == catalog.articles
+    invariant every id in download.announced() { is_checked(id, catalog, folder) }
+
+    connection.send(batch)
+    batch.clear()
+
+    // A download may take hours and can be resumed, so a shutdown doesn't wait for it.
+    if not tasks.yield_now() or listener.is_draining() { fail Refusal { reason: "stopping" } }
+  }
 }
 
 // Adds the download's next messages to the batch, and returns true if they include its last.
@@ -81,6 +100,8 @@ fn fill_batch(
   folder: Path,
 ) -> Bool {
   proved require download.held.articles == catalog.articles
+  claim download.held.articles == catalog.articles
+  claim Download.new never called
 
   // Each step is written once, in order, and before the next is taken.
   claim before encode(step, _, _) { last Download.next returned taken and taken == step }
@@ -146,7 +167,9 @@ fn read_request(edit connection: Connection, catalog: Catalog) -> Request {
   from catalog
 
   claim if succeeds {
-    identical(result.catalog, catalog) and result.lines == lines_read()
+    identical(result.catalog, catalog)
+      and result.lines == lines_read()
+      and command_of(lines_read().last() else []) == :go
   }
 
   var request = Request.new(catalog)

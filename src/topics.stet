@@ -55,7 +55,7 @@ pub fn Topic.article_at(self, index: Size, by_name: [ArticleId]) -> ArticleId? {
 
 // Returns none if the folder has no articles.
 pub fn find_folder(name: Str, by_name: [ArticleId], articles: [Article]) -> Folder? {
-  proved require is_name_order(by_name, articles)
+  proved require name.ends_with("/") and is_name_order(by_name, articles)
   claim (result is none) == every article in articles { not is_in_folder(article.name, name) }
   claim if result is some(folder) {
     folder.start < folder.end <= by_name.size and every i, id in by_name {
