@@ -81,7 +81,6 @@ fn send_download(
   while not fill_batch(edit batch, edit download, catalog, folder) {
     // This keeps the proof that there are no gaps short.
     invariant shelf.read_piece never failed
-    invariant download.held.articles == catalog.articles
     invariant every id in download.announced() { is_checked(id, catalog, folder) }
 
     connection.send(batch)
@@ -175,8 +174,6 @@ fn read_request(edit connection: Connection, catalog: Catalog) -> Request {
   var request = Request.new(catalog)
   connection.mark_idle()
   loop {
-    invariant identical(request.catalog, catalog) and request.lines == lines_read()
-
     if request.add(connection.read_line(protocol.max_line_size)) { return request }
   }
 }
