@@ -1,7 +1,7 @@
 # Notes
 
 ## Open questions about the spec
-None.
+- What should `drop` do with an article that something I keep requires, as in `drop map` while I show `z`? The ticket would take it out, which breaks rules 9 and 10. So it stays, and I only learn that from getting no `dropped` for it. Should the reply say why?
 
 ## Rules that must always hold
 1. I'm never told to show an article before I have all of it, and all that it requires, however indirectly.
@@ -16,6 +16,8 @@ None.
 10. When a refresh reaches `end`, every article that I show exists, at the server's revision, with all of its background. Nothing that exists is ever called gone.
 11. When a folder is `finished`, every article in it is ready.
 12. The memory that I'm allowed is bounded, however many lines I send.
+13. Only an article that I listed, and asked to drop, is ever called `dropped`.
+14. A request with no `drop` gets the same reply as it did before there was a `drop`.
 
 ## Other rules that a user would notice
 - The encyclopedia is a folder with a file for each article, map or timeline, which the server reads as it starts. To publish an edit, restart the server.
@@ -28,8 +30,10 @@ None.
 - In a near miss, letters and digits are those of any script. An invisible mark is neither, and nor is a byte that isn't text. Lines are counted from 1, and LF, CR LF and CR alone each end one.
 - Binary maps are searched for requirements and near misses too. So a file that begins with UTF-16's mark is read both as UTF-16 and as UTF-8, and what either reading finds counts.
 - A topic that's named twice keeps its first place. A request may name at most 1,000 topics that don't exist. A folder with no articles is one of those, and so is `/` in an empty encyclopedia.
-- Only `want` can name a folder. In a `have` or a `part`, a name that ends in `/` is one that no article has.
+- Only `want` and `drop` can name a folder. In a `have` or a `part`, a name that ends in `/` is one that no article has.
 - A request's lines may come in any order before `go`. If several are about one article, the one that holds the most of the current revision counts. Without `refresh`, those about articles that no longer exist are ignored.
+- An article that I ask to drop stays if a topic, or an article that I'll go on showing, requires it at the server's revision, however indirectly. So a circle that I show goes whole or not at all. One that stays is refreshed in its usual place, as if I hadn't dropped it.
+- An article that I only hold as a `part`, and that nothing needs, doesn't keep its background from being dropped.
 - What a folder has, and what's gone, go by the files that the server found at its start.
 - The background of an article that the caller already shows is still brought up to date. Without `refresh`, held articles that no topic needs aren't.
 - An article that the caller holds in full, but only as a `part`, is announced again with no pieces, so that it gets its marker.
