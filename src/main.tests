@@ -415,6 +415,32 @@ test "a shutdown partway through what's gone retires nothing" {
   })
 }
 
+// ## Dropping
+
+test "a drop with no refresh is refused, unless the request has another fault" {
+  with_server(seven, () => {
+    expect reply_to("want war, want map, drop x/") == "error no-refresh\n"
+    expect reply_to("drop map, have map {stale}") == "error no-refresh\n"
+    expect reply_to("drop map, part map ba7816bf8f01cfea 4") == "error oversized map\n"
+    expect reply_to("drop map, hello") == "error bad-line\n"
+  })
+}
+
+test "a drop has one name" {
+  with_server(seven, () => {
+    expect reply_to("drop, refresh") == "error bad-line\n"
+    expect reply_to("drop map z, refresh") == "error bad-line\n"
+  })
+}
+
+test "a drop that covers nothing that's listed brings nothing" {
+  with_server(seven, () => {
+    expect reply_to("drop p, drop x/, drop z, have p/q/d 18ac3e7343f01689, refresh") == "end\n"
+    expect download(List.filled_by(1001, i => "drop {i}") + ["want war", "refresh"])
+      == "unknown war; end;"
+  })
+}
+
 // ## Lines that are nearly `requires:` lines
 
 fn near_miss_report(name: Str, line_number: Int) -> Text {

@@ -9,6 +9,7 @@ pub type Command =
   | want(name: Str)
   | have(name: Str, Revision)
   | part(name: Str, Revision, size: Size)
+  | drop(name: Str)
   | refresh
   | go
 
@@ -23,6 +24,7 @@ pub fn parse_command(line: [u8]) -> Command? {
     ["have", name, revision] if is_name(name) => :have(name, try parse_revision(revision))
     ["part", name, revision, size] if is_name(name) =>
       :part(name, try parse_revision(revision), try Size.of(try size.parse_digits(10)))
+    ["drop", name] if is_name(name) => :drop(name)
     ["refresh"] => :refresh
     ["go"] => :go
     else => none
@@ -42,6 +44,7 @@ pub spec fn spells(words: [[u8]], command: Command) -> Bool {
       and words[1] == name
       and spells_revision(words[2], revision)
       and value_of_digits(words[3], 10) == size
+    :drop(name) => words.size == 2 and words[0] == "drop" and words[1] == name
     :refresh => words.size == 1 and words[0] == "refresh"
     :go => words.size == 1 and words[0] == "go"
   }

@@ -15,6 +15,7 @@ test "what an announcement says can be sent back in a request" (revision: Revisi
   expect parse_command(part_line) == :part(name, revision, size)
   expect parse_command("have {sent_name} {sent_revision}") == :have(name, revision)
   expect parse_command("want {sent_name}") == :want(name)
+  expect parse_command("drop {sent_name}") == :drop(name)
 }
 
 test "a revision and a checksum keep their leading zeros, and a size can pass 4 GB" {
@@ -35,6 +36,8 @@ test "a line that's nearly a command isn't taken for one" {
       "Refresh",
       "refresh /",
       "wants a",
+      "Drop a",
+      "drop \u{1b}",
       "have a 0123456789abcde",
       "have a 0123456789abcdef01",
       "have a 0123456789abcdef 3",
@@ -42,6 +45,7 @@ test "a line that's nearly a command isn't taken for one" {
       "part a 0123456789abcdef +3",
       "part a 0123456789abcdef 3 3",
       "want {"a".repeat(max_name_size + 1)}",
+      "drop {"a".repeat(max_name_size + 1)}",
     )
   ) is none
   expect parse_command(concat(["want a", [0xff]])) is none

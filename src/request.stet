@@ -19,12 +19,13 @@ pub type Request {
   pub readonly listed: Set<ArticleId> = Set(),  // those in a `have` line, at any revision
   pub readonly missing: Missing = Missing.new(),
   pub readonly is_refresh: Bool = false,
+  pub readonly has_drop: Bool = false,                             // even one that covers nothing
   pub readonly lines: ProofOnly<List<List<u8>>> = proof_only([]),  // those that it has accepted
 }
   claim @topics.keys() == topics_in(@lines, @catalog)
   claim every topic in @topics { topic.is_within(@catalog.by_name, @catalog.articles.size) }
   claim are_holdings_in(@held, @lines, @catalog)
-  claim @is_refresh == asks_for_refresh(@lines)
+  claim @is_refresh == asks_for_refresh(@lines) and @has_drop == asks_to_drop(@lines)
   claim every id: ArticleId { @listed.has(id) == is_listed(id, @lines, @catalog) }
   claim @missing.stands_for(missing_in(@lines, @catalog))
   claim every name: Text {
@@ -44,6 +45,10 @@ pub spec fn topics_in(lines: [List<u8>], catalog: Catalog) -> [Topic] {
 
 pub spec fn asks_for_refresh(lines: [List<u8>]) -> Bool {
   any line in lines { command_of(line) == :refresh }
+}
+
+pub spec fn asks_to_drop(lines: [List<u8>]) -> Bool {
+  any line in lines { command_of(line) is some(:drop(_)) }
 }
 
 // Whether the caller says that it shows an article, at any revision.
@@ -172,7 +177,8 @@ pub fn Request.add(edit self, line: List<u8>) -> Bool fails Refusal {
     some(:part(name, revision, size)) => @catalog.find(name) is some(id)
       and revision == @catalog.articles[id].revision
       and size > @catalog.articles[id].size
-    some(:have(_, _) | :refresh | :go) => false
+    some(:go) => asks_to_drop(old @lines) and not asks_for_refresh(old @lines)
+    some(:have(_, _) | :drop(_) | :refresh) => false
   }
 
   // A caller may hold articles that have since been removed.
@@ -199,8 +205,9 @@ pub fn Request.add(edit self, line: List<u8>) -> Bool fails Refusal {
     } else {
       @missing.add(name)
     }
+    :drop(_) => @has_drop = true
     :refresh => @is_refresh = true
-    :go => {}
+    :go => if @has_drop and not @is_refresh { fail Refusal { reason: "no-refresh" } }
   }
 
   @lines = proof_only(@lines + [line])
