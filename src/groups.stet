@@ -126,6 +126,20 @@ pub fn Groups.new(take requires: List<List<ArticleId>>) -> Groups {
   Groups { requires, group_of, members, needs }
 }
 
+// For each group, whether it has one of these articles or is part of their background.
+pub fn Groups.mark_background(self, articles: [ArticleId]) -> List<Bool> {
+  var is_marked = List.filled(@needs.size, false)
+  for article in articles { is_marked[@group_of[article]] = true }
+
+  // A group only needs lower ones, so one pass from the top reaches them all.
+  for group in reverse 0..@needs.size {
+    if not is_marked[group] { continue }
+    for needed in @needs[group] { is_marked[needed] = true }
+  }
+
+  is_marked
+}
+
 fn list_members(group_of: [GroupId], group_count: Size) -> List<List<ArticleId>> {
   claim result.size == group_count and lists_members(result, group_of)
   claim every articles in result { is_rising(articles) }

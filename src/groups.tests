@@ -1,4 +1,4 @@
-import ./plain { Id, are_in_a_circle, article_count, requires_of }
+import ./plain { Id, are_in_a_circle, article_count, background, requires_of }
 
 test "a circle is one group, which needs what any of its members requires" {
   groups = Groups.new([[1], [2, 3], [0], [3], []])
@@ -15,6 +15,18 @@ test "two articles share a group exactly when they're in a circle" (links: [(Id,
     for b in 0..article_count {
       expect groups.members[groups.group_of[a]].has(b) == are_in_a_circle(links, a, b)
     }
+  }
+}
+
+test "the background of several articles is all that a plain search finds from any of them" (
+  links: [(Id, Id)],
+  articles: [Id],
+) {
+  groups = Groups.new(requires_of(links))
+  is_marked = groups.mark_background(articles.map(article => ArticleId(article)))
+  for other in 0..article_count {
+    expect is_marked[groups.group_of[other]]
+      == articles.any(article => background(links, article).has(other))
   }
 }
 
