@@ -72,7 +72,7 @@ pub fn Catalog.find(self, name: Str) -> ArticleId? {
   @ids.get(name)
 }
 
-// What a `want` line with this name stands for. Returns none if that's no articles at all.
+// What a name in a `want` or a `drop` stands for. Returns none if that's no articles at all.
 pub fn Catalog.find_topic(self, name: Str) -> Topic? {
   claim if result is some(topic) {
     @name_of(topic) == name and topic.is_within(@by_name, @articles.size)

@@ -12,6 +12,7 @@ pub type Step =
   | ready(List<ArticleId>)  // the articles that were announced since the last such step
   | finished(Topic)
   | gone(name: Text)
+  | dropped(ArticleId)
   | retire(count: Size)
   | too_many_gone
   | end
@@ -26,7 +27,8 @@ pub type Download {
   pub readonly route: Route,
   pub readonly held: Holdings,
   pub readonly gone: Gone,
-  pub readonly closing_count: Size = 0,  // how many `gone` and `retire` steps there have been
+  pub readonly dropped: List<ArticleId>,
+  pub readonly closing_count: Size = 0,  // how many `gone`, `dropped` and `retire` steps so far
   installment: Installment? = none,
 }
   claim @held.articles.size == @route.groups.requires.size
@@ -40,7 +42,7 @@ pub type Download {
 
   claim every i in 0..@route.finished_count { @is_finished(@route.topics[i]) }
   claim every i in 0..@route.goals_met { @is_ready(@route.goals()[i]) }
-  claim @closing_count <= closing_size(@gone)
+  claim @closing_count <= @closing_size()
   claim if @installment is some(installment) {
     @route.given.has(installment.group)
       and @route.is_due(installment.group)
@@ -65,9 +67,10 @@ pub spec fn Download.is_all_ready(self) -> Bool {
     and every article in @route.refreshed { @is_ready(article) }
 }
 
-// A `gone` for each name, and then a `retire` if there were any.
-pub spec fn closing_size(gone: Gone) -> Int {
-  if gone is :names(names) and names.size > 0 { names.size + 1 } else { 0 }
+// A `gone` for each name and a `dropped` for each article, and then a `retire` if there were any.
+pub spec fn Download.closing_size(self) -> Int {
+  :names(names) = @gone else return 0
+  if names.size + @dropped.size > 0 { names.size + @dropped.size + 1 } else { 0 }
 }
 
 // The articles that the next `:ready` will be about.
@@ -82,7 +85,7 @@ pub spec fn Download.work_left(self) -> (Int, Int, Int, Int) {
   claim result.0 >= 0 and result.1 >= 0 and result.2 >= 0 and result.3 >= 0
 
   (topics_left, stops) = @route.stops_left()
-  markers = topics_left + closing_size(@gone) - @closing_count
+  markers = topics_left + @closing_size() - @closing_count
   installment = @installment else return (markers, stops, 0, 0)
   members = @route.groups.members[installment.group]
   member = members.get(installment.members_done) else return (markers, stops, 1, 0)
@@ -120,6 +123,7 @@ pub fn Download.new(
   take refreshed: List<ArticleId>,
   take held: Holdings,
   take gone: Gone,
+  take dropped: List<ArticleId>,
 ) -> Download {
   require held.articles.size == groups.requires.size
   proved require every topic in topics { topic.is_within(by_name, groups.group_of.size) }
@@ -127,15 +131,15 @@ pub fn Download.new(
   claim result.route.groups == groups and result.route.by_name == by_name
   claim result.route.topics == old topics and result.route.refreshed == old refreshed
   claim result.route.finished_count == 0 and result.announced().size == 0
-  claim result.gone == old gone and result.closing_count == 0
+  claim result.gone == old gone and result.dropped == old dropped and result.closing_count == 0
   claim identical(result.held, old held)
     and every article: ArticleId { not result.is_ready(article) }
 
-  Download { route: Route.new(groups, by_name, topics, refreshed), held, gone }
+  Download { route: Route.new(groups, by_name, topics, refreshed), held, gone, dropped }
 }
 
 pub fn Download.next(edit self) -> Step {
-  claim @route.has_plan_of(old @route) and @gone == old @gone
+  claim @route.has_plan_of(old @route) and @gone == old @gone and @dropped == old @dropped
   claim @held.articles == old @held.articles and @held.shown == old @held.shown
 
   // **Markers.** A marker covers what was announced since the last one, which is then ready. No
@@ -193,20 +197,25 @@ pub fn Download.next(edit self) -> Step {
   claim if result is :finished(topic) { @is_finished(topic) }
   claim if result is :end | :too_many_gone { @is_all_ready() }
 
-  // **Retiring comes last.** Until then, an older revision that's shown may need what's gone.
-  claim if result is :gone(_) | :retire(_) { (old self).is_all_ready() }
+  // **Retiring comes last.** Until then, an older revision that's shown may need what's going.
+  claim if result is :gone(_) | :dropped(_) | :retire(_) { (old self).is_all_ready() }
 
   // **Each name in its turn.** A `retire` covers all of them, and `end` waits for it.
   claim match result {
     :gone(name) => @gone is :names(names) and names.get(old @closing_count) == name
-    :retire(count) =>
-      @gone is :names(names) and count == names.size and count == old @closing_count and count > 0
+    :dropped(article) =>
+      @gone is :names(names) and @dropped.get(old @closing_count - names.size) == article
+    :retire(count) => @gone is :names(names)
+      and count == names.size + @dropped.size
+      and count == old @closing_count
+      and count > 0
     :too_many_gone => @gone is :too_many
-    :end => @gone is :names(_) and @closing_count == closing_size(@gone)
+    :end => @gone is :names(_) and @closing_count == @closing_size()
     else => true
   }
 
-  claim @closing_count == old @closing_count + if result is :gone(_) | :retire(_) { 1 } else { 0 }
+  claim @closing_count
+    == old @closing_count + if result is :gone(_) | :dropped(_) | :retire(_) { 1 } else { 0 }
 
   // **Each topic in its turn.** It gets one `finished`, and the closing steps come after the last.
   claim match result {
@@ -215,7 +224,7 @@ pub fn Download.next(edit self) -> Step {
     else => @route.finished_count == old @route.finished_count
   }
 
-  claim (result is :gone(_) | :retire(_) | :too_many_gone | :end)
+  claim (result is :gone(_) | :dropped(_) | :retire(_) | :too_many_gone | :end)
     == (old @route.finished_count == @route.topics.size
       and old @route.goals_met == @route.refreshed.size)
 
@@ -232,7 +241,7 @@ pub fn Download.next(edit self) -> Step {
       }
       :goal_met => :pass
       :finished(topic) => :finished(topic)
-      :end => close(@gone, edit @closing_count)
+      :end => close(@gone, @dropped, edit @closing_count)
     }
   }
 
@@ -247,14 +256,17 @@ pub fn Download.next(edit self) -> Step {
 }
 
 // Takes the next step once everything is ready.
-fn close(gone: Gone, edit closing_count: Size) -> Step {
+fn close(gone: Gone, dropped: [ArticleId], edit closing_count: Size) -> Step {
   :names(names) = gone else return :too_many_gone
-  if names.is_empty() or closing_count > names.size { return :end }
+  count = names.size + dropped.size
+  if count == 0 or closing_count > count { return :end }
 
   step: Step = if names.get(closing_count) is some(name) {
     :gone(name)
+  } else if dropped.get(closing_count - names.size) is some(article) {
+    :dropped(article)
   } else {
-    :retire(names.size)
+    :retire(count)
   }
 
   closing_count += 1

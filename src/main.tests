@@ -71,7 +71,8 @@ fn outline(reply: Str) -> Text {
     .filter_map(line => match line.words().list() {
       ["article", name, ..] => "{name}:"
       ["piece", _, offset, ..] => "@{offset}"
-      ["ready" | "finished" | "unknown" | "gone" | "retire" | "end" | "error", ..] => "{line};"
+      ["ready" | "finished" | "unknown" | "gone" | "dropped" | "retire" | "end" | "error", ..] =>
+        "{line};"
       else => none
     })
     .join(" ")
@@ -438,6 +439,91 @@ test "a drop that covers nothing that's listed brings nothing" {
     expect reply_to("drop p, drop x/, drop z, have p/q/d 18ac3e7343f01689, refresh") == "end\n"
     expect download(List.filled_by(1001, i => "drop {i}") + ["want war", "refresh"])
       == "unknown war; end;"
+  })
+}
+
+// The name of one of the seven articles, followed by its current revision.
+fn latest(name: Str) -> Text {
+  (_, contents) = seven.first_where(file => file.0 == "lore/{name}") else panic("no such article")
+  "{name} {revision_of(contents)}"
+}
+
+test "a dropped article is named, and then retired" {
+  with_server(seven, () => {
+    expect reply_to(
+      "have {latest("map")}, have {latest("z")}, have {latest("p/q/d")}, drop p/q/d, refresh"
+    ) == "dropped p/q/d\nretire 1\nend\n"
+  })
+}
+
+test "what's dropped isn't fetched, and is named once, in order, after what's gone" {
+  with_server(seven, () => {
+    expect reply_to(
+      "drop p/, refresh, have p/c {stale}, have {latest("p/b")}, part {latest("p/q/d")} 0, "
+        + "have p-old/e {stale}, have war {stale}, drop p/b, drop p/"
+    )
+      == reply_of(
+        "p-old/e, ready 1, gone war, dropped p/b, dropped p/c, dropped p/q/d, retire 4, end"
+      )
+  })
+}
+
+test "a name that no article has is gone, even if a drop covers it" {
+  with_server(seven, () => {
+    expect reply_to("drop /, have z {stale}, have map {stale}, have p/x {stale}, drop p/x, refresh")
+      == reply_of("gone p/x, dropped map, dropped z, retire 3, end")
+  })
+}
+
+test "an article that's wanted as well as dropped stays" {
+  with_server(seven, () => {
+    expect reply_to(
+      "want p/q/, drop p/, have p/q/d {stale}, have {latest("p/a")}, have {latest("map")}, refresh"
+    ) == reply_of("p/q/d, ready 1, finished p/q/, dropped p/a, retire 1, end")
+    expect reply_to("drop map, want map, have {latest("map")}, refresh") == "finished map\nend\n"
+  })
+}
+
+test "the background of what's still shown isn't dropped, and is refreshed in its usual place" {
+  with_server(seven, () => {
+    expect reply_to("have {latest("map")}, have {latest("z")}, drop map, refresh") == "end\n"
+    expect reply_to("have map {stale}, have p-old/e {stale}, have z {stale}, drop map, refresh")
+      == reply_of("map, ready 1, p-old/e, ready 1, z, ready 1, end")
+    expect reply_to("part {latest("map")} 3, have {latest("z")}, drop map, refresh")
+      == "article map ba7816bf8f01cfea 3\nready 1\nend\n"
+  })
+}
+
+test "a topic's background isn't dropped" {
+  with_server(seven, () => {
+    expect reply_to("want z, drop /, have {latest("map")}, have {latest("p/a")}, refresh")
+      == reply_of("z, ready 1, finished z, dropped p/a, retire 1, end")
+  })
+}
+
+test "part of a circle isn't dropped while the rest is shown" {
+  with_server(seven, () => {
+    expect reply_to("have {latest("p/b")}, have {latest("p/c")}, drop p/b, refresh") == "end\n"
+  })
+}
+
+test "an article that's only begun can be dropped at any revision, and keeps no background" {
+  with_server(seven, () => {
+    expect reply_to("part z {stale} 99, drop z, refresh") == "dropped z\nretire 1\nend\n"
+    expect reply_to("part {latest("z")} 15, have {latest("map")}, drop map, refresh")
+      == "dropped map\nretire 1\nend\n"
+  })
+}
+
+test "nothing is dropped by a refresh that can't send an article, or has too much that's gone" {
+  with_server(seven, () => {
+    lines = have_lines(["p/q/d", "map"]) + ["drop p/q/d", "refresh"]
+    expect download(lines + have_lines(long_names())).ends_with("dropped p/q/d; retire 2001; end;")
+    expect download(lines + have_lines(long_names() + ["x"]))
+      == "map: @0 ready 1; error too-many-gone;"
+
+    remove_file("lore/map")
+    expect download(lines) == "map: error unreadable map;"
   })
 }
 

@@ -5,7 +5,7 @@ import ./groups { ArticleId }
 import ./holdings { Holdings }
 import ./missing { Gone, Missing, can_retire, is_in_byte_order, with_name }
 import ./protocol { Refusal, command_of, max_line_size, parse_command }
-import ./topics { Topic }
+import ./topics { Topic, mark_articles }
 
 // Missing names have limits of their own. The rest of a request is bounded by the size of the
 // catalog, however many lines it has.
@@ -17,6 +17,8 @@ pub type Request {
   pub readonly unknown: Set<Text> = Set(),  // topics that stand for no article
   pub readonly held: Holdings,
   pub readonly listed: Set<ArticleId> = Set(),  // those in a `have` line, at any revision
+  pub readonly begun: Set<ArticleId> = Set(),   // those in a `part` line, at any revision
+  pub readonly drops: Set<Topic> = Set(),
   pub readonly missing: Missing = Missing.new(),
   pub readonly is_refresh: Bool = false,
   pub readonly has_drop: Bool = false,                             // even one that covers nothing
@@ -202,10 +204,14 @@ pub fn Request.add(edit self, line: List<u8>) -> Bool fails Refusal {
     }
     :part(name, revision, size) => if @catalog.find(name) is some(id) {
       @held.note_part(id, revision, size) catch _ { fail Refusal { reason: "oversized {name}" } }
+      @begun.add(id)
     } else {
       @missing.add(name)
     }
-    :drop(_) => @has_drop = true
+    :drop(name) => {
+      @has_drop = true
+      if @catalog.find_topic(name) is some(topic) { @drops.add(topic) }
+    }
     :refresh => @is_refresh = true
     :go => if @has_drop and not @is_refresh { fail Refusal { reason: "no-refresh" } }
   }
@@ -217,14 +223,44 @@ pub fn Request.add(edit self, line: List<u8>) -> Bool fails Refusal {
 pub fn Request.into_download(take self) -> Download {
   claim result.held.articles == (old @catalog).articles and result.announced().size == 0
 
-  refreshed = @refreshed()
+  dropped = @dropped()
+  refreshed = @refreshed(dropped)
   gone: Gone = if @is_refresh { (take @missing).into_gone() } else { :names([]) }
-  Download.new(@catalog.groups, @catalog.by_name, @topics.keys(), refreshed, take @held, gone)
+  Download.new(
+    @catalog.groups,
+    @catalog.by_name,
+    @topics.keys(),
+    refreshed,
+    take @held,
+    gone,
+    dropped,
+  )
 }
 
-fn Request.refreshed(self) -> List<ArticleId> {
+// The articles to take out, in the byte order of their names. One that's asked for is left in if
+// it's wanted, or if it's the background of anything that the caller will go on showing.
+fn Request.dropped(self) -> List<ArticleId> {
+  if @drops.is_empty() { return [] }
+
+  by_name = @catalog.by_name
+  groups = @catalog.groups
+  is_covered = mark_articles(@drops, by_name, @catalog.articles.size)
+  is_wanted = mark_articles(@topics, by_name, @catalog.articles.size)
+  kept = by_name.filter(id => is_wanted[id] or (@listed.has(id) and not is_covered[id]))
+  is_needed = groups.mark_background(kept)
+  by_name.filter(
+    id => is_covered[id]
+      and not is_needed[groups.group_of[id]]
+      and (@listed.has(id) or @begun.has(id))
+  )
+}
+
+fn Request.refreshed(self, dropped: [ArticleId]) -> List<ArticleId> {
   claim result == refreshed_in(@lines, @catalog)
   claim every id in result { id < @catalog.articles.size }
 
-  if @is_refresh { @catalog.by_name.filter(id => @listed.has(id)) } else { [] }
+  if not @is_refresh { return [] }
+
+  skipped = Set.of(dropped)
+  @catalog.by_name.filter(id => @listed.has(id) and not skipped.has(id))
 }

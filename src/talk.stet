@@ -29,7 +29,7 @@ pub fn options(catalog: Catalog) -> listener.Options {
 
 pub fn handle_connection(edit connection: Connection, catalog: Catalog, folder: Path) {
   // **The request.** A download starts from just what the caller's lines say, up to its `go`.
-  claim before Download.new(groups, by_name, topics, refreshed, held, gone) {
+  claim before Download.new(groups, by_name, topics, refreshed, held, gone, _) {
     groups == catalog.groups
       and by_name == catalog.by_name
       and command_of(lines_read().last() else []) == :go
@@ -206,6 +206,7 @@ fn encode(step: Step, catalog: Catalog, folder: Path) -> List<u8> {
       :ready(articles) => result == "ready {articles.size}\n".bytes
       :finished(topic) => result == "finished {catalog.name_of(topic)}\n".bytes
       :gone(name) => result == "gone {name}\n".bytes
+      :dropped(id) => result == "dropped {catalog.articles[id].name}\n".bytes
       :retire(count) => result == "retire {count}\n".bytes
       :too_many_gone => result == "error too-many-gone\n".bytes
       :end => result == "end\n".bytes
@@ -226,6 +227,7 @@ fn encode(step: Step, catalog: Catalog, folder: Path) -> List<u8> {
     :ready(articles) => "ready {articles.size}\n".into_bytes()
     :finished(topic) => "finished {catalog.name_of(topic)}\n".into_bytes()
     :gone(name) => "gone {name}\n".into_bytes()
+    :dropped(id) => "dropped {catalog.articles[id].name}\n".into_bytes()
     :retire(count) => "retire {count}\n".into_bytes()
     :too_many_gone => copy "error too-many-gone\n".bytes
     :end => copy "end\n".bytes

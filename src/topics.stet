@@ -1,4 +1,4 @@
-// What a `want` line can name: one article, or a folder of them.
+// What a `want` or a `drop` line can name: one article, or a folder of them.
 import ./article { Article }
 import ./groups { ArticleId }
 
@@ -51,6 +51,19 @@ pub fn Topic.article_at(self, index: Size, by_name: [ArticleId]) -> ArticleId? {
     :article(id) => if index == 0 { id } else { none }
     :folder(folder) => by_name[folder.start..folder.end].get(index)
   }
+}
+
+// For each article, whether any of these topics stands for it.
+pub fn mark_articles(topics: Set<Topic>, by_name: [ArticleId], article_count: Size) -> List<Bool> {
+  var is_marked = List.filled(article_count, false)
+  for topic in topics {
+    match topic {
+      :article(id) => is_marked[id] = true
+      :folder(folder) => for id in by_name[folder.start..folder.end] { is_marked[id] = true }
+    }
+  }
+
+  is_marked
 }
 
 // Returns none if the folder has no articles.
