@@ -37,7 +37,7 @@ pub fn Caller.request(self, topics: [Text]) -> Text {
 // Takes in a reply, which may be cut off anywhere. Calls `inspect` after each whole message, with
 // the words of its line.
 pub fn Caller.receive(edit self, reply: [u8], inspect: fn(Caller, [Str])) {
-  var rest = reply, announced = List<Text>(), gone = List<Text>()
+  var rest = reply, announced = List<Text>(), going = List<Text>()
   loop {
     (line, after) = rest.cut('\n')
     rest = after else return
@@ -59,17 +59,17 @@ pub fn Caller.receive(edit self, reply: [u8], inspect: fn(Caller, [Str])) {
         for name in announced { @show(name) }
         announced.clear()
       }
-      ["gone", name] => {
+      ["gone" | "dropped", name] => {
         expect @shown.has(name) or @staged.has(name)
-        gone.push(name)
+        going.push(name)
       }
       ["retire", count] => {
-        expect number(count) == gone.size and gone.size > 0 and announced.is_empty()
-        @shown.retain((name, _) => not gone.has(name))
-        @staged.retain((name, _) => not gone.has(name))
-        gone.clear()
+        expect number(count) == going.size and going.size > 0 and announced.is_empty()
+        @shown.retain((name, _) => not going.has(name))
+        @staged.retain((name, _) => not going.has(name))
+        going.clear()
       }
-      ["finished", _] | ["end"] => expect announced.is_empty() and gone.is_empty()
+      ["finished", _] | ["end"] => expect announced.is_empty() and going.is_empty()
       else => panic("an unexpected line: {words}")
     }
 

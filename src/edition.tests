@@ -43,7 +43,7 @@ pub fn Edition.contents(self, name: Str) -> Text? {
 
 pub fn Edition.has(self, name: Str) -> Bool { @contents(name) is not none }
 
-// The articles that a `want` line asks for, in byte order.
+// The articles that a `want` or a `drop` line names, in byte order.
 pub fn Edition.articles_of(self, topic: Str) -> List<Text> {
   names
     .filter(name => @has(name))
@@ -56,6 +56,16 @@ pub fn Edition.articles_of(self, topic: Str) -> List<Text> {
 // The article itself, and all that it requires.
 pub fn Edition.background_of(self, name: Str) -> List<Text> {
   background(@links, names.find(name) else panic("a bad name")).map(id => names[id])
+}
+
+// The articles that a refresh takes out of the caller's copy, in byte order.
+pub fn Edition.dropped(self, caller: Caller, topics: [Text], drops: [Text]) -> List<Text> {
+  covered = drops.flat_map(name => @articles_of(name))
+  kept = topics.flat_map(topic => @articles_of(topic))
+    + @articles_of("/").filter(name => caller.shown.has(name) and not covered.has(name))
+  @articles_of("/")
+    .filter(name => covered.has(name) and (caller.shown.has(name) or caller.staged.has(name)))
+    .filter(name => not kept.any(other => @background_of(other).has(name)))
 }
 
 // Whether the caller shows the current revision of an article, and of all its background.

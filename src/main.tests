@@ -702,12 +702,21 @@ test "callers who download at once each get their own reply" {
   })
 }
 
-// These two are short, so that they're tried in many more orders.
+// These three are short, so that they're tried in many more orders.
 test "callers who refresh at once are each told only what they hold that's gone" {
   with_server(world, () => {
     requests = ["a", "b"].map(name => "have {name} {stale}\nrefresh\ngo\n")
     together = simulate(only: [], () => tasks.map_index(2, i => ask(requests[i], "caller-{i}")))
     expect together == ["gone a\nretire 1\nend\n", "gone b\nretire 1\nend\n"]
+  })
+}
+
+test "callers who drop at once each lose only what they asked to" {
+  with_server(world, () => {
+    held = "{holding("have", "map")}\n{holding("have", "harbor")}\nrefresh\ngo\n"
+    requests = ["harbor", "map"].map(name => "drop {name}\n{held}")
+    together = simulate(only: [], () => tasks.map_index(2, i => ask(requests[i], "caller-{i}")))
+    expect together == ["dropped harbor\nretire 1\nend\n", "end\n"]
   })
 }
 
@@ -963,13 +972,14 @@ fn publish_edition(current: Edition) {
   start(arguments)
 }
 
-// Like `download_until`, but with any kind of topic, and perhaps a refresh.
+// Like `download_until`, but with any kind of topic, and perhaps a refresh that has drops.
 fn update_until(
   edit caller: Caller,
   current: Edition,
   wanted: [Wanted],
   is_refresh: Bool,
   size: Size,
+  drops: [Text] = [],
 ) {
   topics = Set.of(wanted.map(topic => "{topic.text}")).keys()
   known = topics.filter(topic => not current.articles_of(topic).is_empty())
@@ -977,18 +987,23 @@ fn update_until(
   var goals = known.flat_map(topic => current.articles_of(topic))
   var markers = known.map(topic => "finished {topic}")
   if is_refresh {
-    goals.extend(caller.shown.keys().filter(name => current.has(name)).sorted())
+    dropped = current.dropped(caller, topics, drops)
+    goals.extend(
+      caller.shown.keys().filter(name => current.has(name) and not dropped.has(name)).sorted()
+    )
     gone = Set.of(caller.shown.keys() + caller.staged.keys())
       .keys()
       .filter(name => not current.has(name))
     markers.extend(gone.sorted().map(name => "gone {name}"))
-    if not gone.is_empty() { markers.push("retire {gone.size}") }
+    markers.extend(dropped.map(name => "dropped {name}"))
+    if gone.size + dropped.size > 0 { markers.push("retire {gone.size + dropped.size}") }
   }
 
-  request = caller.request(wanted.map(topic => "{topic.text}"))
+  drop_lines = drops.map(name => "drop {name}\n").join("")
+  request = drop_lines + caller.request(wanted.map(topic => "{topic.text}"))
   reply = ask(if is_refresh { "refresh\n{request}" } else { request })
   expect reply.lines()
-      .filter(line => line.cut(' ').0 is "finished" | "gone" | "retire" | "end")
+      .filter(line => line.cut(' ').0 is "finished" | "gone" | "dropped" | "retire" | "end")
       .join("; ")
     == (markers + ["end"]).join("; ")
 
@@ -1001,19 +1016,24 @@ fn update_until(
         expect next_goal is some(goal) and current.background_of(goal).has(name)
       ["finished", topic] =>
         expect current.articles_of(topic).all(name => current.is_ready(now, name))
-      ["gone" | "retire" | "end", ..] => expect next_goal is none
+      ["gone" | "dropped" | "retire" | "end", ..] => expect next_goal is none
       else => {}
     }
 
     if words is ["end"] and is_refresh {
       expect now.shown.all((name, _) => current.is_ready(now, name))
+      expect goals.all(name => current.is_ready(now, name))
     }
   })
 }
 
-type Turn = connect(topics: List<Wanted>, is_refresh: Bool, cut: Cut?) | link(Id, Id) | remove(Id)
+type Turn =
+  | connect(topics: List<Wanted>, is_refresh: Bool, cut: Cut?)
+  | drop(topic: Wanted?, drops: List<Wanted>, cut: Cut?)
+  | link(Id, Id)
+  | remove(Id)
 
-test "the rules hold as articles come and go, through interrupted folders and refreshes" (
+test "the rules hold as articles come and go, through interrupted folders, refreshes and drops" (
   first: [(Id, Id)],
   first_cut: Cut,
   turns: [Turn],
@@ -1026,11 +1046,16 @@ test "the rules hold as articles come and go, through interrupted folders and re
       match turn {
         :connect(topics, is_refresh, cut) =>
           update_until(edit caller, current, topics, is_refresh, cut else (1 << 20))
+        :drop(topic, drops, cut) => {
+          topics: List<Wanted> = if topic is some(wanted) { [wanted] } else { [] }
+          names = drops.map(drop => "{drop.text}")
+          update_until(edit caller, current, topics, true, cut else (1 << 20), names)
+        }
         :link(from, to) => current.link(from, to)
         :remove(id) => current.remove(id)
       }
 
-      if turn is not :connect(_, _, _) { publish_edition(current) }
+      if turn is :link(_, _) | :remove(_) { publish_edition(current) }
     }
 
     // A routine update leaves an exact copy.
@@ -1056,5 +1081,46 @@ test "a refresh can be cut at any byte, and finished by the next" {
       update_until(edit caller, current, [], true, 1 << 20)
       expect caller.shown.keys().sorted() == ["p/a", "p/b", "p/q/d"]
     }
+  })
+}
+
+test "a drop goes by what's required now, and can be cut at any byte" {
+  with_server([("lore/.keep", "")], () => {
+    // At first, p/a requires map. Then it requires p/b instead, which requires p/q/d.
+    var before = Caller.new()
+    earlier = Edition.new([(6, 4)])
+    publish_edition(earlier)
+    update_until(edit before, earlier, [:everything], false, 1 << 20)
+    var current = Edition.new([(6, 2), (2, 0)])
+    current.remove(1)
+    publish_edition(current)
+
+    drops: List<Text> = ["map", "p/b", "p/q/", "p-old/"]
+    for cut in 0..=ask("refresh\ndrop {drops.join("\ndrop ")}\n{before.request([])}").size {
+      var caller = copy before
+      update_until(edit caller, current, [], true, cut, drops)
+      update_until(edit caller, current, [], true, 1 << 20, drops)
+      expect caller.shown.keys().sorted() == ["p/a", "p/b", "p/q.txt", "p/q/d"]
+    }
+  })
+}
+
+test "dropping any articles from any copy leaves the rest with their background" (
+  links: [(Id, Id)],
+  shown: [Wanted],
+  first_cut: Cut,
+  is_dropped: [Bool; article_count],
+) {
+  with_server([("lore/.keep", "")], () => {
+    current = Edition.new(links)
+    publish_edition(current)
+    var caller = Caller.new()
+    update_until(edit caller, current, shown, false, 1 << 20)
+    update_until(edit caller, current, [:everything], false, first_cut)
+
+    drops = edition.names.filter(name => edition.names.find(name) is some(id) and is_dropped[id])
+    kept = caller.shown.keys().filter(name => not drops.has(name))
+    update_until(edit caller, current, [], true, 1 << 20, drops)
+    expect Set.of(caller.shown.keys()) == Set.of(kept.flat_map(name => current.background_of(name)))
   })
 }
