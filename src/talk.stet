@@ -16,10 +16,10 @@ const full_batch_size = 64 << 10
 const max_batch_steps = 1000
 
 pub fn options(catalog: Catalog) -> listener.Options {
-  // At worst, a caller wants every folder, wants and holds every article, and they're all in one
-  // chain or circle. It also lists as many missing names as a refresh can retire.
+  // At worst, a caller wants and drops every folder and article, holds every article, and they're
+  // all in one chain or circle. It also lists as many missing names as a refresh can retire.
   folder_count = count_folders(catalog.by_name, catalog.articles)
-  memory = (10 << 20) + 220 * catalog.articles.size + 120 * folder_count
+  memory = (10 << 20) + 290 * catalog.articles.size + 180 * folder_count
   listener.Options {
     shutdown_timeout: 4s,
     memory_per_connection: memory,

@@ -1,6 +1,7 @@
-// Sends the built server the request that needs the most memory. It wants, holds and refreshes
-// every article of a large encyclopedia, which is one long chain that rests on one large circle. It
-// names as many unknown topics as it may, and as many missing articles as a refresh can retire.
+// Sends the built server the request that needs the most memory. It wants, holds, drops and
+// refreshes every article of a large encyclopedia, which is one long chain that rests on one large
+// circle. It names as many unknown topics as it may, and as many missing articles as a refresh can
+// retire.
 import codec
 import exec
 import io
@@ -26,10 +27,11 @@ fn request() -> Text {
     lines.push("want {article}")
     lines.push("part {article} {codec.hex(sha256.sha256(contents)[..8])} {contents.size}")
     lines.push("have {article} {stale}")
+    lines.push("drop {article}")
   }
 
   for i in 0..gone_count { lines.push("have {i.zero_pad(40)} {stale}") }
-  "{lines.join("\n")}\nwant /\nrefresh\ngo\n"
+  "{lines.join("\n")}\nwant /\ndrop /\nrefresh\ngo\n"
 }
 
 fn main() {
@@ -54,7 +56,7 @@ fn main() {
     counts.increment(line.cut(' ').0)
   }
 
-  // Every article gets its marker, and no piece is sent.
+  // Every article gets its marker, and no piece is sent. None is dropped, since all are wanted.
   expected = Map<Text, Int>.of_pairs([
     ("unknown", unknown_count),
     ("article", article_count),

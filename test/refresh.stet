@@ -1,5 +1,5 @@
-// Sends the built server the largest refreshes: at and past the limits on what's gone, and of a
-// large copy that's up to date already.
+// Sends the built server the largest refreshes: at and past the limits on what's gone, with a
+// million drops, and of a large copy that's up to date already or is dropped whole.
 import codec
 import exec
 import io
@@ -45,13 +45,19 @@ fn refresh_with(missing: [Text]) -> Text {
   "{have_lines(missing.reversed(), stale).repeat(2)}have map {stale}\nrefresh\n"
 }
 
+fn lines_of(command: Str, names: [Text]) -> Text {
+  names.map(name => "{command} {name}\n").join("")
+}
+
 // The encyclopedia is tiny, so this is the least memory that a caller is ever allowed.
 fn check_limits(port: net.Port) {
-  io.make_folders("tiny")
+  io.make_folders("tiny/p/q")
+  io.save("tiny/p/q/d", "d", durable: false)
+  io.save("tiny/z", "requires: map\nz", durable: false)
   io.save("tiny/map", "abc", durable: false)
   with_server("tiny", port, () => {
     most = numbered(50_000, 40)
-    gone_lines = most.map(name => "gone {name}\n").join("")
+    gone_lines = lines_of("gone", most)
     check_reply(port, refresh_with(most), "{map_reply}{gone_lines}retire 50000\nend\n")
 
     refusal = "{map_reply}error too-many-gone\n"
@@ -61,7 +67,28 @@ fn check_limits(port: net.Port) {
     million = have_lines(numbered(1_000_000, 40), stale)
     check_reply(port, million, "end\n")
     check_reply(port, "refresh\n{million}", "error too-many-gone\n")
+
+    check_drops(port)
   })
+}
+
+fn check_drops(port: net.Port) {
+  idle = "drop p\ndrop x/\ndrop z\nhave p/q/d 18ac3e7343f01689\nrefresh\n"
+  check_reply(port, idle + lines_of("drop", numbered(1_000_000, 40)), "end\n")
+
+  // What's dropped doesn't count towards the limits on what's gone.
+  rest = "have p/q/d {stale}\ndrop p/q/d\nhave map {stale}\nrefresh\n"
+  most = numbered(50_000, 10)
+  check_reply(
+    port,
+    have_lines(most, stale) + rest,
+    "{map_reply}{lines_of("gone", most)}dropped p/q/d\nretire 50001\nend\n",
+  )
+  check_reply(
+    port,
+    have_lines(numbered(50_001, 10), stale) + rest,
+    "{map_reply}error too-many-gone\n",
+  )
 }
 
 fn check_current_copy(port: net.Port) {
@@ -71,6 +98,10 @@ fn check_current_copy(port: net.Port) {
   with_server("large", port, () => {
     held = have_lines(names, codec.hex(sha256.sha256("")[..8]))
     check_reply(port, "want /\n{held}refresh\n", "finished /\nend\n")
+
+    all_dropped = "{lines_of("dropped", names.sorted())}retire 100000\nend\n"
+    check_reply(port, "{held}drop /\nrefresh\n", all_dropped)
+    check_reply(port, "{held}{"drop /\n".repeat(1_000_000)}refresh\n", all_dropped)
   })
 }
 
