@@ -40,6 +40,13 @@ pub type Download {
     }
   }
 
+  // **Nothing that's dropped is needed.** So it's never ready, and nothing that's ready requires
+  // it.
+  claim every article in @dropped {
+    is_spare(article, @route.groups, @route.by_name, @route.topics, @route.refreshed)
+      and not @route.has_given(article)
+  }
+
   claim every i in 0..@route.finished_count { @is_finished(@route.topics[i]) }
   claim every i in 0..@route.goals_met { @is_ready(@route.goals()[i]) }
   claim @closing_count <= @closing_size()
@@ -49,6 +56,19 @@ pub type Download {
       and not @is_ready(@route.goals()[@route.goals_met])
       and installment.is_on_track(@route.groups.members[installment.group], @held)
   }
+
+// Whether neither the topics nor the refresh lead to an article.
+pub spec fn is_spare(
+  article: Int,
+  groups: Groups,
+  by_name: [ArticleId],
+  topics: [Topic],
+  refreshed: [ArticleId],
+) -> Bool {
+  (every topic in topics {
+    every goal in topic.articles(by_name) { not groups.rests_on(goal, article) }
+  }) and every goal in refreshed { not groups.rests_on(goal, article) }
+}
 
 // Whether this download has got past an article's group.
 pub spec fn Download.is_ready(self, article: Int) -> Bool {
@@ -128,6 +148,7 @@ pub fn Download.new(
   require held.articles.size == groups.requires.size
   proved require every topic in topics { topic.is_within(by_name, groups.group_of.size) }
   proved require every article in refreshed { article < groups.group_of.size }
+  proved require every article in dropped { is_spare(article, groups, by_name, topics, refreshed) }
   claim result.route.groups == groups and result.route.by_name == by_name
   claim result.route.topics == old topics and result.route.refreshed == old refreshed
   claim result.route.finished_count == 0 and result.announced().size == 0
@@ -182,6 +203,9 @@ pub fn Download.next(edit self) -> Step {
       @held.size_held(article) == before
     }
   }
+
+  // **What's dropped isn't fetched.**
+  claim if result is :announce(article) | :piece(article, _, _) { not @dropped.has(article) }
 
   // **Checked pieces.** A piece lies within its article, and within one block of it.
   claim if result is :piece(article, from, to) { @held.articles[article].is_piece(from, to) }

@@ -84,6 +84,27 @@ pub spec fn Groups.is_background(self, group: Int, goal: Int) -> Bool {
     })
 }
 
+// Whether an article is `goal` itself, or something that `goal` requires, however indirectly.
+pub spec fn Groups.rests_on(self, goal: Int, article: Int) -> Bool {
+  @group_of.get(goal) is some(top)
+    and @group_of.get(article) is some(group)
+    and @is_background(group, top)
+}
+
+// The background of a group's background is its own too.
+pub proof fn background_carries_over(groups: Groups, group: Int, middle: Int, goal: Int) {
+  require groups.is_background(group, middle), groups.is_background(middle, goal)
+  claim groups.is_background(group, goal)
+  decreases groups.needs.size - group
+
+  if group == middle { return }
+  prove every above in group + 1..groups.needs.size {
+    if groups.is_background(above, middle) { groups.is_background(above, goal) }
+  } by {
+    background_carries_over(groups, above, middle, goal)
+  }
+}
+
 // Whether each of these articles requires the next.
 pub spec fn Groups.is_chain(self, chain: [ArticleId]) -> Bool {
   (every article in chain { article < @requires.size })
@@ -128,13 +149,42 @@ pub fn Groups.new(take requires: List<List<ArticleId>>) -> Groups {
 
 // For each group, whether it has one of these articles or is part of their background.
 pub fn Groups.mark_background(self, articles: [ArticleId]) -> List<Bool> {
+  proved require every article in articles { article < @group_of.size }
+  claim result.size == @needs.size and every group, is_found in result {
+    is_found == any article in articles { @is_background(group, @group_of[article]) }
+  }
+
   var is_marked = List.filled(@needs.size, false)
-  for article in articles { is_marked[@group_of[article]] = true }
+  for done, article in articles {
+    invariant is_marked.size == @needs.size and every group, is_found in is_marked {
+      is_found == any other in articles[..done] { group == @group_of[other] }
+    }
+
+    is_marked[@group_of[article]] = true
+  }
 
   // A group only needs lower ones, so one pass from the top reaches them all.
   for group in reverse 0..@needs.size {
+    invariant is_marked.size == @needs.size
+    invariant every other in 0..@needs.size {
+      is_marked[other] == any article in articles {
+        other == @group_of[article] or any above in group..@needs.size {
+          @needs[above].has(other) and @is_background(above, @group_of[article])
+        }
+      }
+    }
+
+    prove is_marked[group] == any article in articles { @is_background(group, @group_of[article]) }
     if not is_marked[group] { continue }
-    for needed in @needs[group] { is_marked[needed] = true }
+
+    spec before = is_marked
+    for done, needed in @needs[group] {
+      invariant is_marked.size == @needs.size and every other, is_found in is_marked {
+        is_found == (before[other] or @needs[group][..done].has(other))
+      }
+
+      is_marked[needed] = true
+    }
   }
 
   is_marked

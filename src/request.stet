@@ -1,11 +1,11 @@
 // What a caller wants and holds, gathered from the lines of its request.
 import ./catalog { Catalog }
-import ./download { Download }
-import ./groups { ArticleId }
+import ./download { Download, is_spare }
+import ./groups { ArticleId, background_carries_over }
 import ./holdings { Holdings }
 import ./missing { Gone, Missing, can_retire, is_in_byte_order, with_name }
 import ./protocol { Refusal, command_of, max_line_size, parse_command }
-import ./topics { Topic, mark_articles }
+import ./topics { Topic, is_in_folder, mark_articles }
 
 // Missing names have limits of their own. The rest of a request is bounded by the size of the
 // catalog, however many lines it has.
@@ -18,10 +18,10 @@ pub type Request {
   pub readonly held: Holdings,
   pub readonly listed: Set<ArticleId> = Set(),  // those in a `have` line, at any revision
   pub readonly begun: Set<ArticleId> = Set(),   // those in a `part` line, at any revision
-  pub readonly drops: Set<Topic> = Set(),
+  pub readonly drops: Set<Topic> = Set(),       // just those that stand for some article
   pub readonly missing: Missing = Missing.new(),
   pub readonly is_refresh: Bool = false,
-  pub readonly has_drop: Bool = false,                             // even one that covers nothing
+  pub readonly has_drop: Bool = false,
   pub readonly lines: ProofOnly<List<List<u8>>> = proof_only([]),  // those that it has accepted
 }
   claim @topics.keys() == topics_in(@lines, @catalog)
@@ -29,6 +29,8 @@ pub type Request {
   claim are_holdings_in(@held, @lines, @catalog)
   claim @is_refresh == asks_for_refresh(@lines) and @has_drop == asks_to_drop(@lines)
   claim every id: ArticleId { @listed.has(id) == is_listed(id, @lines, @catalog) }
+  claim every id: ArticleId { @begun.has(id) == is_begun(id, @lines, @catalog) }
+  claim every topic: Topic { @drops.has(topic) == is_in_a_drop(topic, @lines, @catalog) }
   claim @missing.stands_for(missing_in(@lines, @catalog))
   claim every name: Text {
     @unknown.has(name)
@@ -38,6 +40,12 @@ pub type Request {
 
 // The topics that the `want` lines name, each in the place of its first line.
 pub spec fn topics_in(lines: [List<u8>], catalog: Catalog) -> [Topic] {
+  claim every line in lines {
+    if command_of(line) is some(:want(name)) and catalog.find_topic(name) is some(topic) {
+      result.has(topic)
+    }
+  }
+
   line = lines.last() else return []
   earlier = topics_in(lines[..lines.size - 1], catalog)
   some(:want(name)) = command_of(line) else return earlier
@@ -60,10 +68,55 @@ pub spec fn is_listed(id: Int, lines: [List<u8>], catalog: Catalog) -> Bool {
   }
 }
 
+pub spec fn is_begun(id: Int, lines: [List<u8>], catalog: Catalog) -> Bool {
+  any line in lines {
+    command_of(line) is some(:part(name, _, _))
+      and catalog.find(name) is some(found)
+      and found == id
+  }
+}
+
+pub spec fn is_in_a_drop(topic: Topic, lines: [List<u8>], catalog: Catalog) -> Bool {
+  any line in lines {
+    command_of(line) is some(:drop(name)) and catalog.find_topic(name) == topic
+  }
+}
+
+// Whether a `drop` line names an article, or a folder that it's in.
+pub spec fn is_let_go(id: Int, lines: [List<u8>], catalog: Catalog) -> Bool {
+  any line in lines {
+    command_of(line) is some(:drop(name))
+      and catalog.find_topic(name) is some(topic)
+      and any other in topic.articles(catalog.by_name) { other == id }
+  }
+}
+
+// Whether the caller wants an article, or shows it and hasn't asked to drop it.
+pub spec fn is_kept(id: Int, lines: [List<u8>], catalog: Catalog) -> Bool {
+  (any topic in topics_in(lines, catalog) {
+    any other in topic.articles(catalog.by_name) { other == id }
+  }) or (is_listed(id, lines, catalog) and not is_let_go(id, lines, catalog))
+}
+
+pub spec fn is_dropped(id: Int, lines: [List<u8>], catalog: Catalog) -> Bool {
+  (is_listed(id, lines, catalog) or is_begun(id, lines, catalog))
+    and is_let_go(id, lines, catalog)
+    and not any other in catalog.by_name {
+      is_kept(other, lines, catalog) and catalog.groups.rests_on(other, id)
+    }
+}
+
+// The articles to take out, in the byte order of their names.
+pub spec fn dropped_in(lines: [List<u8>], catalog: Catalog) -> [ArticleId] {
+  catalog.by_name.filter(id => is_dropped(id, lines, catalog))
+}
+
 // The articles to bring up to date after the topics, in the byte order of their names.
 pub spec fn refreshed_in(lines: [List<u8>], catalog: Catalog) -> [ArticleId] {
   if asks_for_refresh(lines) {
-    catalog.by_name.filter(id => is_listed(id, lines, catalog))
+    catalog.by_name.filter(
+      id => is_listed(id, lines, catalog) and not is_dropped(id, lines, catalog)
+    )
   } else {
     []
   }
@@ -139,8 +192,49 @@ pub proof fn gone_is_not_needed(gone: List<Text>, lines: [List<u8>], catalog: Ca
   }
 }
 
+// **Only what the caller listed, and asked to drop, is dropped,** and never what it wants.
+pub proof fn dropped_was_asked_for(id: ArticleId, lines: [List<u8>], catalog: Catalog) {
+  require dropped_in(lines, catalog).has(id)
+  claim any line in lines {
+    command_of(line) is some(:have(name, _) | :part(name, _, _))
+      and name == catalog.articles[id].name
+  }
+
+  claim any line in lines {
+    command_of(line) is some(:drop(name)) and covers(name, catalog.articles[id].name)
+  }
+
+  claim every line in lines {
+    if command_of(line) is some(:want(name)) { not covers(name, catalog.articles[id].name) }
+  }
+}
+
+// **Without a `drop`,** nothing is dropped, and a refresh takes all that the caller shows.
+pub proof fn nothing_is_dropped_unasked(lines: [List<u8>], catalog: Catalog) {
+  require not asks_to_drop(lines)
+  claim dropped_in(lines, catalog).size == 0
+  claim if asks_for_refresh(lines) {
+    refreshed_in(lines, catalog) == catalog.by_name.filter(id => is_listed(id, lines, catalog))
+  }
+}
+
+// Whether the name in a `want` or a `drop` line stands for the article with this name.
+pub spec fn covers(name: Str, article_name: Str) -> Bool {
+  if name.ends_with("/") { is_in_folder(article_name, name) } else { article_name == name }
+}
+
+// **No loose end is left.** Nothing that's dropped is ready, or required by an article that is.
+pub proof fn dropped_is_not_needed(download: Download) {
+  claim every article, required in download.route.groups.requires {
+    if download.is_ready(article) {
+      not download.dropped.has(article)
+        and every other in required { not download.dropped.has(other) }
+    }
+  }
+}
+
 // **No older revision is left.** By the time of a `retire` or an `end`, each article that the
-// caller showed is either among those that are gone, or ready at the server's revision.
+// caller showed is gone, or dropped, or ready at the server's revision.
 pub proof fn refresh_leaves_nothing_old(
   download: Download,
   gone: List<Text>,
@@ -149,10 +243,48 @@ pub proof fn refresh_leaves_nothing_old(
 ) {
   require asks_for_refresh(lines), is_gone_in(:names(gone), lines, catalog)
   require download.route.refreshed == refreshed_in(lines, catalog), download.is_all_ready()
+  require download.dropped == dropped_in(lines, catalog)
   claim every line in lines {
     if command_of(line) is some(:have(name, _)) {
-      gone.has(name) or (catalog.find(name) is some(id) and download.is_ready(id))
+      gone.has(name)
+        or (catalog.find(name) is some(id) and (download.dropped.has(id) or download.is_ready(id)))
     }
+  }
+}
+
+proof fn dropped_is_spare(lines: [List<u8>], catalog: Catalog) {
+  claim every id in dropped_in(lines, catalog) {
+    is_spare(
+      id,
+      catalog.groups,
+      catalog.by_name,
+      topics_in(lines, catalog),
+      refreshed_in(lines, catalog),
+    )
+  }
+
+  // A refreshed article is kept, or else it's the background of one that is.
+  prove every goal in refreshed_in(lines, catalog) {
+    any other in catalog.by_name {
+      is_kept(other, lines, catalog) and catalog.groups.rests_on(other, goal)
+    }
+  }
+
+  prove every topic in topics_in(lines, catalog) {
+    every goal in topic.articles(catalog.by_name) {
+      catalog.by_name.has(goal) and is_kept(goal, lines, catalog)
+    }
+  }
+
+  spec all = catalog.groups
+  prove every id in catalog.by_name {
+    every goal in catalog.by_name {
+      every other in catalog.by_name {
+        if all.rests_on(other, goal) and all.rests_on(goal, id) { all.rests_on(other, id) }
+      }
+    }
+  } by {
+    background_carries_over(all, all.group_of[id], all.group_of[goal], all.group_of[other])
   }
 }
 
@@ -225,6 +357,7 @@ pub fn Request.into_download(take self) -> Download {
 
   dropped = @dropped()
   refreshed = @refreshed(dropped)
+  proof dropped_is_spare(@lines, @catalog)
   gone: Gone = if @is_refresh { (take @missing).into_gone() } else { :names([]) }
   Download.new(
     @catalog.groups,
@@ -240,6 +373,13 @@ pub fn Request.into_download(take self) -> Download {
 // The articles to take out, in the byte order of their names. One that's asked for is left in if
 // it's wanted, or if it's the background of anything that the caller will go on showing.
 fn Request.dropped(self) -> List<ArticleId> {
+  claim result == dropped_in(@lines, @catalog)
+
+  prove every id in @catalog.by_name {
+    is_let_go(id, @lines, @catalog)
+      == any topic in @drops { topic.articles(@catalog.by_name).has(id) }
+  }
+
   if @drops.is_empty() { return [] }
 
   by_name = @catalog.by_name
@@ -247,7 +387,22 @@ fn Request.dropped(self) -> List<ArticleId> {
   is_covered = mark_articles(@drops, by_name, @catalog.articles.size)
   is_wanted = mark_articles(@topics, by_name, @catalog.articles.size)
   kept = by_name.filter(id => is_wanted[id] or (@listed.has(id) and not is_covered[id]))
+  prove every id in by_name { is_covered[id] == is_let_go(id, @lines, @catalog) }
+  prove every id in by_name { kept.has(id) == is_kept(id, @lines, @catalog) }
   is_needed = groups.mark_background(kept)
+  prove every id in by_name {
+    is_needed[groups.group_of[id]] == any other in by_name {
+      is_kept(other, @lines, @catalog) and groups.rests_on(other, id)
+    }
+  }
+
+  prove every id in by_name {
+    is_dropped(id, @lines, @catalog)
+      == (is_covered[id]
+        and not is_needed[groups.group_of[id]]
+        and (@listed.has(id) or @begun.has(id)))
+  }
+
   by_name.filter(
     id => is_covered[id]
       and not is_needed[groups.group_of[id]]
@@ -256,6 +411,7 @@ fn Request.dropped(self) -> List<ArticleId> {
 }
 
 fn Request.refreshed(self, dropped: [ArticleId]) -> List<ArticleId> {
+  proved require dropped == dropped_in(@lines, @catalog)
   claim result == refreshed_in(@lines, @catalog)
   claim every id in result { id < @catalog.articles.size }
 

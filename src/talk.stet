@@ -7,7 +7,10 @@ import ./article { Article }
 import ./catalog { Catalog }
 import ./download { Download, Step }
 import ./protocol { Refusal, command_of }
-import ./request { Request, are_holdings_in, is_gone_in, refreshed_in, topics_in }
+import ./request {
+  Request, are_holdings_in, asks_for_refresh, asks_to_drop, dropped_in, is_gone_in, refreshed_in,
+  topics_in,
+}
 import ./shelf
 import ./topics { count_folders }
 
@@ -29,7 +32,7 @@ pub fn options(catalog: Catalog) -> listener.Options {
 
 pub fn handle_connection(edit connection: Connection, catalog: Catalog, folder: Path) {
   // **The request.** A download starts from just what the caller's lines say, up to its `go`.
-  claim before Download.new(groups, by_name, topics, refreshed, held, gone, _) {
+  claim before Download.new(groups, by_name, topics, refreshed, held, gone, dropped) {
     groups == catalog.groups
       and by_name == catalog.by_name
       and command_of(lines_read().last() else []) == :go
@@ -37,6 +40,8 @@ pub fn handle_connection(edit connection: Connection, catalog: Catalog, folder: 
       and refreshed == refreshed_in(lines_read(), catalog)
       and are_holdings_in(held, lines_read(), catalog)
       and is_gone_in(gone, lines_read(), catalog)
+      and dropped == dropped_in(lines_read(), catalog)
+      and (asks_for_refresh(lines_read()) or not asks_to_drop(lines_read()))
   }
 
   // **No gaps.** The download doesn't go on past a piece that couldn't be read.
@@ -169,6 +174,7 @@ fn read_request(edit connection: Connection, catalog: Catalog) -> Request {
     identical(result.catalog, catalog)
       and result.lines == lines_read()
       and command_of(lines_read().last() else []) == :go
+      and (result.is_refresh or not result.has_drop)
   }
 
   var request = Request.new(catalog)

@@ -14,12 +14,14 @@ pub spec fn is_in_folder(name: [u8], folder: [u8]) -> Bool {
   folder == "/" or folder.is_prefix_of(name)
 }
 
-// Whether the list has all of the articles, in the byte order of their names.
+// Whether the list has all of the articles, once each, in the byte order of their names.
 pub spec fn is_name_order(by_name: [ArticleId], articles: [Article]) -> Bool {
   (every id in by_name { id < articles.size })
     and (every id in 0..articles.size { by_name.has(id) })
     and every i in 0..by_name.size {
-      every j in 0..i { articles[by_name[j]].name <= articles[by_name[i]].name }
+      every j in 0..i {
+        by_name[j] != by_name[i] and articles[by_name[j]].name <= articles[by_name[i]].name
+      }
     }
 }
 
@@ -55,6 +57,11 @@ pub fn Topic.article_at(self, index: Size, by_name: [ArticleId]) -> ArticleId? {
 
 // For each article, whether any of these topics stands for it.
 pub fn mark_articles(topics: Set<Topic>, by_name: [ArticleId], article_count: Size) -> List<Bool> {
+  proved require every topic in topics { topic.is_within(by_name, article_count) }
+  claim result.size == article_count and every id, is_found in result {
+    is_found == any topic in topics { topic.articles(by_name).has(id) }
+  }
+
   var is_marked = List.filled(article_count, false)
   for topic in topics {
     match topic {
