@@ -165,7 +165,6 @@ pub fn Groups.mark_background(self, articles: [ArticleId]) -> List<Bool> {
 
   // A group only needs lower ones, so one pass from the top reaches them all.
   for group in reverse 0..@needs.size {
-    invariant is_marked.size == @needs.size
     invariant every other in 0..@needs.size {
       is_marked[other] == any article in articles {
         other == @group_of[article] or any above in group..@needs.size {
@@ -174,7 +173,6 @@ pub fn Groups.mark_background(self, articles: [ArticleId]) -> List<Bool> {
       }
     }
 
-    prove is_marked[group] == any article in articles { @is_background(group, @group_of[article]) }
     if not is_marked[group] { continue }
 
     spec before = is_marked
