@@ -64,6 +64,7 @@ A connection carries one request and its reply. Lines are UTF-8, and end in LF (
 | `have NAME REVISION` | I have all of this revision, and it was marked ready. |
 | `part NAME REVISION SIZE` | I have its first SIZE bytes, which may be all of them, but it wasn't marked ready. |
 | `refresh` | I've listed everything that I show. Bring all of it up to date, and tell me what's gone. |
+| `drop NAME` | I've finished with this article, or this folder, named as in `want`. Take it out of my copy. It needs a `refresh`. |
 | `go` | That's all. |
 
 | The server sends | Meaning |
@@ -74,7 +75,8 @@ A connection carries one request and its reply. Lines are UTF-8, and end in LF (
 | `ready COUNT` | Show the COUNT articles that were announced since the last `ready`, all at once. |
 | `finished NAME` | This topic and all of its background are ready. |
 | `gone NAME` | You listed this name, and no article has it. Go on showing it for now. |
-| `retire COUNT` | Hide and drop the COUNT articles just named by `gone`, all at once. |
+| `dropped NAME` | You listed this article and asked to drop it, and nothing that you keep needs it. Go on showing it for now. |
+| `retire COUNT` | Hide and delete the COUNT articles just named by `gone` and `dropped`, all at once. |
 | `end` | Every topic is finished, and so is any refresh. |
 | `error REASON` | The reply stops here. All that came before it is good. |
 
@@ -83,17 +85,18 @@ A folder's articles are taken in the byte order of their names, each after its b
 A caller has these duties:
 - Keep pieces out of sight, and go on showing any older revision, until a whole `ready` line has come.
 - If a piece fails its check, drop it and hang up.
-- After an interruption, ask again with the same topics, any `refresh`, and what you now hold.
+- After an interruption, ask again with the same topics, any `refresh` and `drop` lines, and what you now hold.
 - With `refresh`, give a `have` line for everything that you show, at whatever revision. An article that you leave out may still require one that's retired.
-- Go on showing a removed article until a whole `retire` line has come, whatever `unknown` and `gone` say. If the reply stops before that, forget its `gone` lines.
+- Go on showing a removed or dropped article until a whole `retire` line has come, whatever `unknown`, `gone` and `dropped` say. If the reply stops before that, forget its `gone` and `dropped` lines.
 
-Try again later after the reasons `busy`, `stopping` and `timeout`. `unreadable NAME` means that the file can't be read, is gone, or has changed since the server started. The rest are faults in the request: `bad-line`, `oversized NAME` for a `part` that's larger than its revision, `too-many-unknown` and `too-many-gone`.
+Try again later after the reasons `busy`, `stopping` and `timeout`. `unreadable NAME` means that the file can't be read, is gone, or has changed since the server started. The rest are faults in the request: `bad-line`, `oversized NAME` for a `part` that's larger than its revision, `too-many-unknown`, `too-many-gone` and `no-refresh`.
 
 ## Keeping a copy up to date
 `refresh` may come anywhere before `go`, may be repeated, and needs no topic. After the last topic is finished, the server:
-1. Takes each existing article that has a `have` line, at any revision, as it would a topic. They come in the byte order of their names, with no `finished`. One that only has a `part` line isn't brought unless something needs it.
+1. Takes each existing article that has a `have` line, at any revision, as it would a topic, unless it's being dropped. They come in the byte order of their names, with no `finished`. One that only has a `part` line isn't brought unless something needs it.
 2. Sends `gone` for each name in a `have` or `part` line that no article has, once each, in byte order.
-3. Sends `retire`, unless nothing is gone, and then `end`.
+3. Sends `dropped` for each article that it takes out, once each, in the byte order of their names.
+4. Sends `retire`, unless nothing is gone or dropped, and then `end`.
 
 A routine update is `want /` for what's new, `refresh`, and all that you hold. This caller has an older queen, no harbor, and a duel that has since been removed:
 
@@ -123,7 +126,38 @@ The duel is retired last, since the older queen may require it:
     retire 1
     end
 
-A refresh can retire up to 50,000 different names, of up to 2,000,000 bytes in all. Past either limit, the topics and step 1 are still sent, and the reply ends in `error too-many-gone`, with no `gone` lines.
+A refresh can retire up to 50,000 different names, of up to 2,000,000 bytes in all. Past either limit, the topics and step 1 are still sent, and the reply ends in `error too-many-gone`, with no `gone` or `dropped` lines. Dropped articles don't count towards either limit.
+
+## Dropping what you've finished with
+`drop` may come anywhere before `go`, and may be repeated or overlap another. `drop /` covers everything. It's part of a refresh, so if an otherwise good request has no `refresh`, the whole reply is `error no-refresh`.
+
+It takes out the existing articles that it covers and that you listed with `have` or `part`, at any revision, and they aren't fetched. But an article stays, and gets no line of its own to say so, if:
+- You also `want` it, by name or by folder. So a routine update with `want /` drops nothing, and would fetch what you dropped before. Want just the folders that you still follow.
+- A topic, or an article that you'll go on showing, requires it, however indirectly. To be rid of it, drop what requires it too.
+
+A listed name that no article has is still `gone`. A `drop` that covers nothing that you listed brings nothing, and there may be any number of those.
+
+This caller has finished with its places, maps and timelines:
+
+    exec 3<>/dev/tcp/127.0.0.1/7070; cat >&3 <<END; cat <&3
+    refresh
+    drop places/
+    drop maps/
+    drop timelines/
+    have events/salt-war 8055da0a07dccf34
+    have maps/ashen-coast.svg bb5a50bc90e982d5
+    have people/isolde 736c1b4dd8d8fc02
+    have places/dry-harbor db2b6e6a2a475c02
+    have timelines/third-age 06a5778e15f31313
+    go
+    END
+
+The timeline stays, since the queen requires it:
+
+    dropped maps/ashen-coast.svg
+    dropped places/dry-harbor
+    retire 2
+    end
 
 ## What's proved
 These hold for every encyclopedia and request. They take the caller's word for what it holds, and what an article requires means the names that were found in it.
@@ -134,9 +168,10 @@ These hold for every encyclopedia and request. They take the caller's word for w
 **The request** (src/request.stet, src/protocol.stet, src/catalog.stet, src/topics.stet, src/missing.stet and src/talk.stet)
 - A download starts from just the topics and holdings of the request's lines, up to `go`. Each topic has the place of its first line, and the bytes of other revisions count for nothing.
 - A folder stands for just the articles whose names begin with it, in byte order. It's only taken as unknown if it has none.
-- A refresh takes just the existing articles that have a `have` line, in byte order. What's gone is just the names in `have` and `part` lines that no article has, once each, in byte order, so it's nothing that a current revision requires. It's too many exactly when it's past one of the two limits, and no more names than those allow are ever kept.
-- Without `refresh`, nothing is added to the topics, and nothing is gone.
-- A line is only ever taken for the command that its words spell. A command is refused only as `oversized` or `too-many-unknown`, and only for the reasons given above and in NOTES.md. That every well-formed line is recognized is only tested.
+- A refresh takes just the existing articles that have a `have` line and aren't dropped, in byte order. What's gone is just the names in `have` and `part` lines that no article has, once each, in byte order, so it's nothing that a current revision requires. It's too many exactly when it's past one of the two limits, and no more names than those allow are ever kept.
+- What's dropped is just the existing articles that have a `have` or `part` line and that a `drop` covers, less those that are wanted, and less the groups of all that's wanted or still shown and the groups that those depend on. They come once each, in byte order. With no `drop`, nothing is dropped or left out of a refresh.
+- Without `refresh`, nothing is added to the topics, and nothing is gone. If there's a `drop` too, no download starts.
+- A line is only ever taken for the command that its words spell. A command is refused only as `oversized`, `too-many-unknown` or `no-refresh`, and only for the reasons given above and in NOTES.md. That every well-formed line is recognized is only tested.
 
 **The messages that the server chooses** (src/download.stet)
 - When an article is marked ready, the caller has all of it. Everything that it requires is whole and ready too, and so on all the way down.
@@ -144,8 +179,9 @@ These hold for every encyclopedia and request. They take the caller's word for w
 - A piece begins exactly where the caller's bytes of that revision end, and lies within one block of 65,536 bytes. An article is announced at most once, and not at all if the caller shows it at the right revision.
 - Articles are taken in order: topic by topic, a folder's one by one, and then the refresh's. All that's sent belongs to the group of the first that isn't ready, or to a group that this one depends on.
 - Each topic gets one `finished`, in order, and only when it's ready. For a folder, that means every article in it.
-- `gone`, `retire`, `too-many-gone` and `end` come only after the last `finished`, when every article of the refresh is ready too. So by a `retire` or a refresh's `end`, each article in a `have` line is either ready at the server's revision, or among those that are gone.
-- Each name that's gone gets one `gone`, in order, and then one `retire` counts them all, if there were any. `end` waits for that. If there are too many, none of the three comes.
+- `gone`, `dropped`, `retire`, `too-many-gone` and `end` come only after the last `finished`, when every article of the refresh is ready too. So by a `retire` or a refresh's `end`, each article in a `have` line is ready at the server's revision, or gone, or dropped.
+- An article that's dropped is never announced or sent, and nothing that's ready requires it.
+- Each name that's gone gets one `gone`, in order, and then each dropped article gets one `dropped`. One `retire` counts them all, if there were any, and `end` waits for that. If too many are gone, none of the four comes.
 - The choosing can't stall or panic. Every step leaves less to do, so a download that isn't stopped reaches `end` or `too-many-gone`.
 
 **The bytes** (src/article.stet, src/shelf.stet and src/talk.stet)
@@ -162,8 +198,8 @@ The graph library finds the circles. That its groups can be put in order is chec
 - Which files are served, under what names, and which are refused.
 - Finding the `requires:` lines and the near misses, in UTF-8 and UTF-16, which is compared with a plain version. The decoding of UTF-16 is tried on every character.
 - That a sound folder is accepted, in good time, and that a file that hasn't changed is never called `unreadable`.
-- That a group holds nothing more than one circle. Rule 4 of NOTES.md rests on this.
+- That a group holds nothing more than one circle. Rule 4 of NOTES.md rests on this, and so does a `drop` keeping no more than it has to.
 - The layout of the `article` and `piece` messages, with the CRC that a piece carries, and the `unknown` lines.
 - Sending the batches, the reason in each `error`, timeouts, shutting down and memory.
 
-The tests include a caller that checks the rules after every message, on generated encyclopedias whose articles are edited, added and removed between interrupted downloads and refreshes. test/run.stet runs the built server with 20,000 articles and eight callers that check every byte and keep hanging up. test/largest_request.stet sends it a request that wants, holds and refreshes 100,000 articles, and test/refresh.stet sends refreshes at and past the limits on what's gone.
+The tests include a caller that checks the rules after every message, on generated encyclopedias whose articles are edited, added and removed between interrupted downloads, refreshes and drops. test/run.stet runs the built server with 20,000 articles and eight callers that check every byte and keep hanging up. test/largest_request.stet sends it a request that wants, holds, drops and refreshes 100,000 articles, and test/refresh.stet sends refreshes at and past the limits on what's gone, a million `drop` lines, and a drop of 100,000 articles.
