@@ -160,46 +160,51 @@ The timeline stays, since the queen requires it:
     end
 
 ## What's proved
-These hold for every encyclopedia and request. They take the caller's word for what it holds, and what an article requires means the names that were found in it.
+These hold for every encyclopedia and request, within three limits:
+- They take the caller's word for what it holds.
+- What an article requires means the names that were found in it. Finding them is only tested. Its *background* is those articles, what they require, and so on all the way down.
+- Articles become ready in *groups*. Each circle of references is proved to lie within one group, but that a group has no other articles is only tested. So where a rule says that only background is sent or kept, what's proved also allows the rest of those articles' groups, and their background.
 
 **The start** (src/catalog.stet)
-- No index is made of articles in which a near miss was found, and the refusal lists each of them. Nothing but a near miss or a loose end is refused at that point. Finding the near misses, and printing them, is only tested.
+- If a near miss or a loose end was found, the server makes no index to serve from. Once the files are read, nothing else is refused.
+- The refusal has every file in which a near miss was found. Printing it is only tested.
 
 **The request** (src/request.stet, src/protocol.stet, src/catalog.stet, src/topics.stet, src/missing.stet and src/talk.stet)
-- A download starts from just the topics and holdings of the request's lines, up to `go`. Each topic has the place of its first line, and the bytes of other revisions count for nothing.
-- A folder stands for just the articles whose names begin with it, in byte order. It's only taken as unknown if it has none.
-- A refresh takes just the existing articles that have a `have` line and aren't dropped, in byte order. What's gone is just the names in `have` and `part` lines that no article has, once each, in byte order, so it's nothing that a current revision requires. It's too many exactly when it's past one of the two limits, and no more names than those allow are ever kept.
-- What's dropped is just the existing articles that have a `have` or `part` line and that a `drop` covers, less those that are wanted, and less the groups of all that's wanted or still shown and the groups that those depend on. They come once each, in byte order. With no `drop`, nothing is dropped or left out of a refresh.
-- Without `refresh`, nothing is added to the topics, and nothing is gone. If there's a `drop` too, no download starts.
-- A line is only ever taken for the command that its words spell. A command is refused only as `oversized`, `too-many-unknown` or `no-refresh`, and only for the reasons given above and in NOTES.md. That every well-formed line is recognized is only tested.
+- A line is only ever taken for the command that its words spell. That every well-formed line is recognized is only tested.
+- A recognized line is refused just when it's a `part` that's larger than its revision, a `want` past the limit on unknown topics, or a `go` after a `drop` with no `refresh`. No download starts then.
+- A download starts from just what the request's lines say, up to `go`. A topic keeps the place of its first line, and bytes that you hold of another revision count for nothing.
+- A folder stands for just the articles whose names begin with it, in byte order. It's only unknown if it has none.
+- A refresh takes just the existing articles that have a `have` line and aren't dropped, in byte order. Without `refresh`, only the topics are taken, and nothing is gone.
+- What's gone is just the names that you listed and no article has, once each, in byte order. They're too many just when they pass one of the two limits, and the server keeps no more of them than the limits allow.
+- An existing article is dropped just when you listed it, a `drop` covers it, and nothing keeps it. What's kept is all that you want, all that you show and didn't ask to drop, and the background of both. With no `drop`, nothing is dropped.
 
 **The messages that the server chooses** (src/download.stet)
-- When an article is marked ready, the caller has all of it. Everything that it requires is whole and ready too, and so on all the way down.
-- Articles in a circle of references become ready in the same step. Its marker covers all of them but those that the caller already shows.
-- A piece begins exactly where the caller's bytes of that revision end, and lies within one block of 65,536 bytes. An article is announced at most once, and not at all if the caller shows it at the right revision.
-- Articles are taken in order: topic by topic, a folder's one by one, and then the refresh's. All that's sent belongs to the group of the first that isn't ready, or to a group that this one depends on.
+- When an article is marked ready, you have all of it, and all of its background is whole and ready too.
+- Articles in a circle become ready together. One `ready` covers all of them, but for those that you already show at the right revision.
+- Nothing is sent twice. An article is announced at most once, and not at all if you show it at the right revision. A piece begins just where your bytes of that revision end, and has at most 65,536 bytes.
+- Articles are taken in order: topic by topic, a folder's one by one, and then the refresh's. All that's sent is the first of those that isn't ready, or its background.
 - Each topic gets one `finished`, in order, and only when it's ready. For a folder, that means every article in it.
-- `gone`, `dropped`, `retire`, `too-many-gone` and `end` come only after the last `finished`, when every article of the refresh is ready too. So by a `retire` or a refresh's `end`, each article in a `have` line is ready at the server's revision, or gone, or dropped.
-- An article that's dropped is never announced or sent, and nothing that's ready requires it.
-- Each name that's gone gets one `gone`, in order, and then each dropped article gets one `dropped`. One `retire` counts them all, if there were any, and `end` waits for that. If too many are gone, none of the four comes.
-- The choosing can't stall or panic. Every step leaves less to do, so a download that isn't stopped reaches `end` or `too-many-gone`.
+- `gone`, `dropped`, `retire`, `too-many-gone` and `end` wait until every topic is finished, and every article of the refresh is ready. So by a `retire` or a refresh's `end`, each article in a `have` line is ready at the server's revision, or gone, or dropped.
+- A dropped article is never announced or sent. Nothing that's ready requires an article that's dropped or gone.
+- Each name that's gone gets one `gone`, and then each dropped article gets one `dropped`, both in byte order. One `retire` counts them all, if there were any, and then comes `end`. If too many are gone, none of the four comes.
+- Once a download has begun, choosing its next message can't stall or panic. So one that isn't stopped reaches `end` or `too-many-gone`.
 
 **The bytes** (src/article.stet, src/shelf.stet and src/talk.stet)
-- An article's size, revision and block fingerprints are those of its file, if that doesn't change while the server reads it at the start.
-- Before a marker is written, the same download has found the file of each article that it covers, with the size that it had at the start. That this is checked as the article is announced, and that the reply then stops, is only tested.
-- A piece has the file's bytes at its offset, from a file that still has its size and a block that still has its fingerprint from the start. Like a revision, a fingerprint is the first 16 hex digits of a SHA-256.
-- Each step is added to the outgoing batch once and in order, as its own kind of message. No step follows a piece that couldn't be read.
-- The last words to a caller that's turned away or timed out can only be an `error`.
+- An article's size and revision are those of its file, if that doesn't change while the server reads it at the start. So is the fingerprint of each block of 65,536 bytes, which is the first 16 hex digits of the block's SHA-256.
+- The bytes that are read for a piece are the file's, at that offset. The file still has its size, and the block still has its fingerprint. The download never goes on past a piece that couldn't be read.
+- Before a `ready` is written, the same download has found the file of each article that it covers, with the size that it had at the start. That this is checked as the article is announced, and that the reply then stops, is only tested.
+- Each chosen message is queued for sending once, in order, and as its own kind of message. Sending the queue is only tested.
+- A caller that's turned away or timed out is told nothing but an `error` as it's cut off.
 
 ## What's checked as it runs
-The graph library finds the circles. That its groups can be put in order is checked at every start.
+The graph library finds the groups. That they can be put in order, with background first, is checked at every start.
 
 ## What's only tested
 - Which files are served, under what names, and which are refused.
 - Finding the `requires:` lines and the near misses, in UTF-8 and UTF-16, which is compared with a plain version. The decoding of UTF-16 is tried on every character.
 - That a sound folder is accepted, in good time, and that a file that hasn't changed is never called `unreadable`.
 - That a group holds nothing more than one circle. Rule 4 of NOTES.md rests on this, and so does a `drop` keeping no more than it has to.
-- The layout of the `article` and `piece` messages, with the CRC that a piece carries, and the `unknown` lines.
-- Sending the batches, the reason in each `error`, timeouts, shutting down and memory.
+- Writing out the `article`, `piece` and `unknown` messages: that they carry the right name, revision, numbers, bytes and CRC.
+- Sending the queued messages, which reason an `error` gives, timeouts, shutting down and memory.
 
 The tests include a caller that checks the rules after every message, on generated encyclopedias whose articles are edited, added and removed between interrupted downloads, refreshes and drops. test/run.stet runs the built server with 20,000 articles and eight callers that check every byte and keep hanging up. test/largest_request.stet sends it a request that wants, holds, drops and refreshes 100,000 articles, and test/refresh.stet sends refreshes at and past the limits on what's gone, a million `drop` lines, and a drop of 100,000 articles.
