@@ -1,5 +1,6 @@
 // These tests run the real main on a simulated network, disk and clock.
 import crc
+import io
 import net
 import tasks
 import server/scenarios {
@@ -32,11 +33,12 @@ fn ask(request: [u8], connection: Str = "caller") -> Text {
 }
 
 // Returns what the server logs as it refuses to start.
-fn refusal_to_start(files: [(Str, [u8])]) -> Text {
+fn refusal_to_start(files: [(Str, [u8])], empty_folder: Path? = none) -> Text {
   var log = ""
   scenarios.run(main, autostart: false, files: files, () => {
+    if empty_folder is some(folder) { io.make_folders(folder) }
     result = run_command(arguments.join(" "))
-    expect result.exit_code == 1
+    expect result.exit_code == 1 and not result.stdout.contains("listening")
     log = result.stderr
   })
 
@@ -244,6 +246,20 @@ test "the server names every loose end, and doesn't start" {
 test "the server refuses a folder that it couldn't serve in full" {
   expect refusal_to_start([("lore/two words", "x")]).contains("can't be an article's name")
   expect refusal_to_start([]).contains("no such file or folder")
+}
+
+test "the server doesn't start on a folder that has no articles" {
+  report = `"lore" has no articles`
+  expect refusal_to_start([], empty_folder: "lore").contains(report)
+  expect refusal_to_start([("lore/.keep", "")], empty_folder: "lore/maps").contains(report)
+  expect refusal_to_start([("lore/.git/config", "x")]).contains(report)
+}
+
+test "one article is enough to start with, even an empty one" {
+  with_server([("lore/e", "")], () => {
+    expect reply_to("want /, have map {stale}, refresh")
+      == "article e e3b0c44298fc1c14 0\nready 1\nfinished /\ngone map\nretire 1\nend\n"
+  })
 }
 
 // ## Folders
