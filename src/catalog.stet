@@ -17,6 +17,9 @@ pub type Catalog {
   // **No near misses.** Such an article may have background that wasn't found.
   claim every article in @articles { article.near_miss_line is none }
 
+  // **Never empty.** A refresh would retire all that a caller has.
+  claim not @articles.is_empty()
+
 // Each name that an article requires has become the id of the article with that name.
 pub spec fn is_resolved(articles: [Article], requires: [List<ArticleId>]) -> Bool {
   requires.size == articles.size and every id, article in articles {
