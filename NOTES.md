@@ -18,6 +18,7 @@
 12. The memory that I'm allowed is bounded, however many lines I send.
 13. Only an article that I listed, and asked to drop, is ever called `dropped`.
 14. A request with no `drop` gets the same reply as it did before there was a `drop`.
+15. The server never starts without an article.
 
 ## Other rules that a user would notice
 - The encyclopedia is a folder with a file for each article, map or timeline, which the server reads as it starts. To publish an edit, restart the server.
@@ -29,7 +30,7 @@
 - `requires:` may be in either case, and indented by any of Unicode's spaces or invisible marks. Any of those spaces can separate its names. An article may be in UTF-8, or in UTF-16 with a byte-order mark, and has the same requirements in both. Its lines may end in LF, CR LF or CR alone. It may require itself.
 - In a near miss, letters and digits are those of any script. An invisible mark is neither, and nor is a byte that isn't text. Lines are counted from 1, and LF, CR LF and CR alone each end one.
 - Binary maps are searched for requirements and near misses too. So a file that begins with UTF-16's mark is read both as UTF-16 and as UTF-8, and what either reading finds counts.
-- A topic that's named twice keeps its first place. A request may name at most 1,000 topics that don't exist. A folder with no articles is one of those, and so is `/` in an empty encyclopedia.
+- A topic that's named twice keeps its first place. A request may name at most 1,000 topics that don't exist. A folder with no articles is one of those.
 - Only `want` and `drop` can name a folder. In a `have` or a `part`, a name that ends in `/` is one that no article has.
 - A request's lines may come in any order before `go`. If several are about one article, the one that holds the most of the current revision counts. Without `refresh`, those about articles that no longer exist are ignored.
 - An article that I ask to drop stays if a topic, or an article that I'll go on showing, requires it at the server's revision, however indirectly. So a circle that I show goes whole or not at all. One that stays is refreshed in its usual place, as if I hadn't dropped it.

@@ -52,6 +52,8 @@ The server exits with 1, and gives each such file's name and the line of its fir
 
 The server reads the folder as it starts, and refuses to start if something that's required doesn't exist. Restart it to publish an edit, once the files are completely written. When a download comes to an article that the caller doesn't show, it stops with `error unreadable` if the file is gone or its size has changed, even by an added paragraph. That catches a file that was still being copied at the start, but a copy that has stalled can't be told from a finished one.
 
+If the folder has no article, as when a disk isn't mounted, the server says so and exits with 1 before it listens. Hidden files and empty folders don't count. One article is enough, even an empty one, so **a half-copied folder can't be told from a smaller encyclopedia, and a refresh retires whatever it lacks.**
+
 The server keeps only an index in memory: a million articles and a 4 GB map took 500 MB, and under a minute to start.
 
 ## The protocol
@@ -166,7 +168,7 @@ These hold for every encyclopedia and request, within three limits:
 - Articles become ready in *groups*. Each circle of references is proved to lie within one group, but that a group has no other articles is only tested. So where a rule says that only background is sent or kept, what's proved also allows the rest of those articles' groups, and their background.
 
 **The start** (src/catalog.stet)
-- If a near miss or a loose end was found, the server makes no index to serve from. Once the files are read, nothing else is refused.
+- If no article was found, or a near miss or a loose end was, the server makes no index to serve from. Once the files are read, nothing else is refused.
 - The refusal has every file in which a near miss was found. Printing it is only tested.
 
 **The request** (src/request.stet, src/protocol.stet, src/catalog.stet, src/topics.stet, src/missing.stet and src/talk.stet)

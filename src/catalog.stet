@@ -29,28 +29,35 @@ pub spec fn is_resolved(articles: [Article], requires: [List<ArticleId>]) -> Boo
   }
 }
 
-// All that keeps an encyclopedia from being served.
+pub data NoArticles {}
+
+// All that keeps an encyclopedia's articles from being served.
 pub data Faults {
   near_misses: List<(Text, Int)>,  // an article, and the line of its first
   loose_ends: List<(Text, Text)>,  // an article, and a name that it requires but no article has
 }
 
 // The articles' names have to differ, as those of a folder's files do.
-pub fn Catalog.new(take articles: List<Article>) -> Catalog fails Faults {
+pub fn Catalog.new(take articles: List<Article>) -> Catalog fails NoArticles | Faults {
   claim if succeeds { result.articles == old articles }
 
   // Nothing else is refused, and a refusal has every near miss.
-  claim fails == any article in old articles {
-    article.near_miss_line is not none or any name in article.requires {
-      every other in old articles { other.name != name }
-    }
-  }
+  claim fails
+    == ((old articles).is_empty() or any article in old articles {
+      article.near_miss_line is not none or any name in article.requires {
+        every other in old articles { other.name != name }
+      }
+    })
+
+  claim if fails NoArticles(_) { (old articles).is_empty() }
 
   claim if fails Faults(found) {
     every article in old articles {
       if article.near_miss_line is some(line) { found.near_misses.has((article.name, line)) }
     }
   }
+
+  if articles.is_empty() { fail NoArticles {} }
 
   var ids = Map<Text, ArticleId>()
   for id, article in articles { ids[article.name] = id }

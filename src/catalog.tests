@@ -32,7 +32,7 @@ test "a name with no slash at its end is an article's" {
   expect catalog.find_topic("p") is none
 }
 
-test "an empty encyclopedia has no folders" { expect catalog_of([]).find_topic("/") is none }
+test "an empty encyclopedia is refused" { expect catalog_of([]) fails NoArticles {} }
 
 test "each folder is counted once" {
   catalog = catalog_of(["p/q/d", "z", "p/a", "p/q/e", "p-old/q/r/e", "p/r"])
@@ -51,8 +51,10 @@ fn spell(letters: [Letter]) -> Text { letters.map(letter => letter.text).join(""
 
 test "any folder has just the names that a plain search finds" (words: [[Letter; 4]]) {
   names = Set.of(words.map(letters => "a{spell(letters)}z")).keys()
+  if names.is_empty() { return }
+
   catalog = catalog_of(names)
-  expect (catalog.list("/") else []) == names.sorted()
+  expect catalog.list("/") == names.sorted()
   for letters in words {
     for size in 0..letters.size {
       folder = "a{spell(letters[..size])}/"

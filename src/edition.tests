@@ -27,8 +27,11 @@ pub fn Edition.link(edit self, from: Id, to: Id) {
   @removed.retain(id => id != from and id != to)
 }
 
-// The articles that required it are rewritten, so that there are no loose ends.
+// The articles that required it are rewritten, so that there are no loose ends. The last article
+// stays, since the server won't start without one.
 pub fn Edition.remove(edit self, id: Id) {
+  if @articles_of("/") == [names[id]] { return }
+
   @links.retain(link => link.0 != id and link.1 != id)
   @removed.add(id)
 }

@@ -9,7 +9,7 @@ import io
 import net
 import tasks
 import server/listener
-import ./catalog { Catalog, Faults }
+import ./catalog { Catalog, Faults, NoArticles }
 import ./shelf
 import ./talk
 
@@ -24,21 +24,30 @@ const near_miss_advice = """
   """
 
 fn load_catalog(folder: Path) -> Catalog {
-  Catalog.new(shelf.scan(folder)) catch Faults(found) {
-    for (name, missing) in found.loose_ends {
-      Log.line("{name} requires {missing}, which doesn't exist")
+  articles = shelf.scan(folder)
+  Catalog.new(articles) catch e {
+    match e {
+      NoArticles(_) => fail error.other("{folder.display()} has no articles")
+      Faults(found) => fail report_faults(found)
     }
-
-    if found.near_misses.is_empty() { fail error.other("the encyclopedia has loose ends") }
-
-    // Log.line would cut the longest names short.
-    for (name, line_number) in found.near_misses {
-      io.print_error("\"{name}\" line {line_number} is nearly a requires: line")
-    }
-
-    io.print_error(near_miss_advice)
-    fail error.other("the encyclopedia has near misses")
   }
+}
+
+// Prints each fault, and returns the error that ends the program.
+fn report_faults(found: Faults) -> error.Error {
+  for (name, missing) in found.loose_ends {
+    Log.line("{name} requires {missing}, which doesn't exist")
+  }
+
+  if found.near_misses.is_empty() { return error.other("the encyclopedia has loose ends") }
+
+  // Log.line would cut the longest names short.
+  for (name, line_number) in found.near_misses {
+    io.print_error("\"{name}\" line {line_number} is nearly a requires: line")
+  }
+
+  io.print_error(near_miss_advice)
+  error.other("the encyclopedia has near misses")
 }
 
 // The exit code is 2 for a bad option, and 1 for any other failure.

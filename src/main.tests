@@ -219,7 +219,12 @@ test "a bad line closes the connection" {
 }
 
 test "hidden files, and those outside the folder, aren't served" {
-  with_server([("lore/.git/config", "x"), ("lore/maps/.draft", "x"), ("secret", "x")], () => {
+  unserved: List<(Str, [u8])> = [
+    ("lore/.git/config", "x"),
+    ("lore/maps/.draft", "x"),
+    ("secret", "x"),
+  ]
+  with_server(unserved + [("lore/a", "abc")], () => {
     name = each(".git/config", "maps/.draft", "../secret", "maps")
     expect ask("want {name}\ngo\n") == "unknown {name}\nend\n"
   })
@@ -321,8 +326,6 @@ test "a folder with no articles is unknown, and counts towards the limit" {
     expect download(lines).ends_with("unknown x/; map: @0 ready 1; finished /; end;")
     expect download(lines + ["want y/"]) == "error too-many-unknown;"
   })
-
-  with_server([("lore/.keep", "")], () => { expect download(["want /"]) == "unknown /; end;" })
 }
 
 test "a folder isn't finished if one of its articles can't be sent" {
@@ -1054,7 +1057,7 @@ test "the rules hold as articles come and go, through interrupted folders, refre
   first_cut: Cut,
   turns: [Turn],
 ) {
-  with_server([("lore/.keep", "")], () => {
+  with_server([("lore/map", "")], () => {
     var current = Edition.new(first), caller = Caller.new()
     publish_edition(current)
     update_until(edit caller, current, [:everything], false, first_cut)
@@ -1081,7 +1084,7 @@ test "the rules hold as articles come and go, through interrupted folders, refre
 }
 
 test "a refresh can be cut at any byte, and finished by the next" {
-  with_server([("lore/.keep", "")], () => {
+  with_server([("lore/map", "")], () => {
     // At first, p/a requires p/b, which requires map, which requires z. The last two are removed.
     var current = Edition.new([(2, 4), (4, 1), (6, 2)]), before = Caller.new()
     publish_edition(current)
@@ -1101,7 +1104,7 @@ test "a refresh can be cut at any byte, and finished by the next" {
 }
 
 test "a drop goes by what's required now, and can be cut at any byte" {
-  with_server([("lore/.keep", "")], () => {
+  with_server([("lore/map", "")], () => {
     // At first, p/a requires map. Then it requires p/b instead, which requires p/q/d.
     var before = Caller.new()
     earlier = Edition.new([(6, 4)])
@@ -1127,7 +1130,7 @@ test "dropping any articles from any copy leaves the rest with their background"
   first_cut: Cut,
   is_dropped: [Bool; article_count],
 ) {
-  with_server([("lore/.keep", "")], () => {
+  with_server([("lore/map", "")], () => {
     current = Edition.new(links)
     publish_edition(current)
     var caller = Caller.new()
