@@ -91,7 +91,7 @@ A caller has these duties:
 - With `refresh`, give a `have` line for everything that you show, at whatever revision. An article that you leave out may still require one that's retired.
 - Go on showing a removed or dropped article until a whole `retire` line has come, whatever `unknown`, `gone` and `dropped` say. If the reply stops before that, forget its `gone` and `dropped` lines.
 
-Try again later after the reasons `busy`, `stopping` and `timeout`. `unreadable NAME` means that the file can't be read, is gone, or has changed since the server started. The rest are faults in the request: `bad-line`, `oversized NAME` for a `part` that's larger than its revision, `too-many-unknown`, `too-many-gone` and `no-refresh`.
+Try again later after the reasons `busy`, `stopping` and `timeout`. `busy` means that the server has no place for you, or has run short of something that it needs to read a file, so it can come partway through a reply. `unreadable NAME` means that the file is gone, has changed since the server started, or can't be read for a cause of its own. The rest are faults in the request: `bad-line`, `oversized NAME` for a `part` that's larger than its revision, `too-many-unknown`, `too-many-gone` and `no-refresh`.
 
 ## Keeping a copy up to date
 `refresh` may come anywhere before `go`, may be repeated, and needs no topic. After the last topic is finished, the server:

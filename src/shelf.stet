@@ -1,6 +1,7 @@
 // Reads the encyclopedia's folder. The articles' bytes stay on disk until a caller needs them.
 import error
 import io
+import unix { FileInfo }
 import ./article { Article, Scanner, block_fingerprint, block_size, fingerprint, is_name }
 
 // Describes every file in the folder and below it, apart from hidden ones such as .git.
@@ -98,6 +99,16 @@ pub fn read_piece(folder: Path, article: Article, from: Size, to: Size) -> List<
   if fingerprint(block) != article.fingerprints[index] { fail io.error(path, :changed) }
 
   copy block[from - start..to - start]
+}
+
+// Whether this task's latest read failed because the server lacked something, such as an open file,
+// memory or time. That says nothing about the file.
+pub fn is_shortage(failure: io.Error) -> Bool {
+  match failure.reason {
+    :canceled => true
+    :other => FileInfo.take_cause(:other)?.name() is some("ENOMEM" | "ENOBUFS")
+    else => failure.reason.is_transient()
+  }
 }
 
 fn path_of(folder: Path, article: Article) -> Path {

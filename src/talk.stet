@@ -148,7 +148,7 @@ fn fill_batch(
     // Pieces aren't enough to check a file, since an article may need none.
     if step is :announce(id) {
       article = catalog.articles[id]
-      shelf.check_size(folder, article) catch e { fail report_unreadable(article, e) }
+      shelf.check_size(folder, article) catch e { fail report_failed_read(article, e) }
     }
 
     if step.is_last() { return true }
@@ -225,7 +225,7 @@ fn encode(step: Step, catalog: Catalog, folder: Path) -> List<u8> {
     :piece(id, from, to) => {
       article = catalog.articles[id]
       bytes = shelf.read_piece(folder, article, from, to) catch e {
-        fail report_unreadable(article, e)
+        fail report_failed_read(article, e)
       }
 
       protocol.piece(article, from, bytes)
@@ -242,9 +242,9 @@ fn encode(step: Step, catalog: Catalog, folder: Path) -> List<u8> {
 }
 
 // Logs the cause, and returns what the caller is told.
-fn report_unreadable(article: Article, cause: io.Error) -> Refusal {
+fn report_failed_read(article: Article, cause: io.Error) -> Refusal {
   Log.line("can't send an article: {cause}")
-  Refusal { reason: "unreadable {article.name}" }
+  Refusal { reason: if shelf.is_shortage(cause) { "busy" } else { "unreadable {article.name}" } }
 }
 
 // The listener calls this whenever a connection ends, unless handle_connection returned normally.
