@@ -42,4 +42,5 @@
 - A file's size is checked right after its `article` line, even if it needs no piece, and again for each piece. It isn't checked after that, while the rest of its circle is sent.
 - A caller that's silent for a minute before `go`, or reads nothing for a minute, is disconnected.
 - Each caller is allowed memory for the whole encyclopedia, all of its folders and the most names that a refresh can retire, so fewer fit at once as it grows. The rest get `error busy`, and so does a caller that has sent nothing when another needs its place.
+- If a rush of callers takes all the files that the server may open, a download waits for one. It only ends in `error busy` if none comes free in about five seconds.
 - SIGTERM ends each long download between two messages, with `error stopping`.

@@ -1,8 +1,13 @@
 // Reads the encyclopedia's folder. The articles' bytes stay on disk until a caller needs them.
 import error
 import io
+import tasks
 import unix { FileInfo }
 import ./article { Article, Scanner, block_fingerprint, block_size, fingerprint, is_name }
+
+// A download waits about five seconds for the process to be able to open a file.
+const open_retry_delay = 5ms
+const max_open_retries = 1000
 
 // Describes every file in the folder and below it, apart from hidden ones such as .git.
 pub fn scan(folder: Path) -> List<Article> {
@@ -51,7 +56,7 @@ pub fn check_size(folder: Path, article: Article) fails io.Error {
   }
 
   path = path_of(folder, article)
-  stat = io.stat(path) else fail io.error(path, :missing)
+  stat = when_a_file_is_free(() => io.stat(path)) else fail io.error(path, :missing)
   if stat.kind is not :file or stat.size != article.size { fail io.error(path, :changed) }
 }
 
@@ -89,7 +94,7 @@ pub fn read_piece(folder: Path, article: Article, from: Size, to: Size) -> List<
   }
 
   path = path_of(folder, article)
-  input = io.open(path)
+  input = when_a_file_is_free(() => io.open(path))
   if input.size() != article.size { fail io.error(path, :changed) }
 
   index = from / block_size
@@ -99,6 +104,20 @@ pub fn read_piece(folder: Path, article: Article, from: Size, to: Size) -> List<
   if fingerprint(block) != article.fingerprints[index] { fail io.error(path, :changed) }
 
   copy block[from - start..to - start]
+}
+
+// Makes a call that needs to open a file, as even `io.stat` does. In a rush of callers, the
+// connections that the listener is turning away can hold every file that the process may open, for
+// a moment at a time. The delay stays short, since newcomers soon take any that are freed.
+inline fn when_a_file_is_free<T>(call: fn() -> T fails io.Error) -> T fails io.Error {
+  for _ in 0..max_open_retries {
+    return call() catch e {
+      if e.reason is not :too_many or tasks.sleep(open_retry_delay) is not :woke { fail e }
+      continue
+    }
+  }
+
+  call()
 }
 
 // Whether this task's latest read failed because the server lacked something, such as an open file,
