@@ -1,0 +1,96 @@
+// Renames a folder of 60,000 articles under a caller who shows them all, and has that caller follow
+// README.md against the built server.
+import codec
+import exec
+import io
+import net
+import settings
+import sha256
+import server/listener
+
+const article_count = 60_000
+
+// The first requires the map, and each of the others requires the one before it.
+fn encyclopedia(folder: Str) -> Map<Text, Text> {
+  var articles = Map<Text, Text>.of_pairs([("map", "abc")]), previous = "map"
+  for i in 0..article_count {
+    name = "{folder}/{i.zero_pad(5)}"
+    articles[name] = "requires: {previous}"
+    previous = name
+  }
+
+  articles
+}
+
+fn revision_of(contents: Str) -> Text { codec.hex(sha256.sha256(contents)[..8]) }
+
+// No article here has more than one piece, or more than one revision.
+type Caller { port: net.Port, shown: Map<Text, Text> }
+
+// Sends a request, shows what becomes ready, and returns the reply's other lines.
+fn Caller.ask(edit self, lines: [Text]) -> List<Text> {
+  socket = net.connect("127.0.0.1", @port)
+  var connection = listener.wrap_outgoing(socket.id(), 60s)
+  connection.send("{lines.join("\n")}\ngo\n")
+
+  var staged = Map<Text, Text>(), others = List<Text>()
+  loop {
+    line = connection.read_line(2000).utf8_lossy()
+    match line.words().list() {
+      ["article", ..] => {}
+      ["piece", name, ..] => {
+        if @shown.has(name) { panic("a piece of {name} came twice") }
+        staged[name] = connection.read_line(2000).utf8_lossy()
+      }
+      ["ready", _] => {
+        for name, contents in staged { @shown[name] = contents }
+        @check_background(staged)
+        staged.clear()
+      }
+      ["end" | "error", ..] => return others + [line]
+      else => others.push(line)
+    }
+  }
+}
+
+fn Caller.check_background(self, articles: Map<Text, Text>) {
+  for name, contents in articles {
+    if contents.strip_prefix("requires: ") is some(other) and not @shown.has(other) {
+      panic("{name} is shown without {other}")
+    }
+  }
+}
+
+fn Caller.check_routine_update(edit self, ending: Str) {
+  held = @shown.map((name, contents) => "have {name} {revision_of(contents)}")
+  reply = @ask(["want /", "refresh"] + held)
+  if reply != ["finished /", ending] { panic("an update ended in {reply.last_items(2)}") }
+}
+
+// Does all that README.md lets a caller do after `error too-many-gone`, which is to ask again.
+fn Caller.recover(edit self) { @check_routine_update("end") }
+
+fn main() {
+  program = Env.get("PROGRAM") else panic("PROGRAM isn't set")
+  port = settings.port("PORT") else panic("PORT isn't set")
+  renamed = encyclopedia("realms")
+  folder: Path = "lore"
+  io.make_folders("lore/realms")
+  for name, contents in renamed {
+    io.save(folder.inside(name) else panic("a bad name"), contents, durable: false)
+  }
+
+  command = exec.any_program(program, ["--listen", "127.0.0.1:{port}", "--lore", "lore"])
+  :started(server) = exec.start(command, exec.Start { output: :pipe, error: :inherit })
+    else panic("the server didn't start")
+  if Exec.stream(server, :output)?.next() is none { panic("the server didn't start") }
+
+  var caller = Caller { port, shown: encyclopedia("lands") }
+  caller.check_routine_update("error too-many-gone")
+  if caller.shown.size != 1 + 2 * article_count { panic("both folders should be shown by now") }
+
+  caller.recover()
+  if caller.shown != renamed { panic("the copy isn't the server's encyclopedia") }
+  caller.check_routine_update("end")
+  if exec.stop(server, :term, 10s) is not :exited(0) { panic("the server didn't stop cleanly") }
+}
