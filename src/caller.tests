@@ -27,6 +27,12 @@ pub fn Caller.keep_start(edit self, name: Str, contents: [u8], size: Size) {
   }
 }
 
+// Acts as if an earlier download had brought all of an article, and marked it ready.
+pub fn Caller.keep_shown(edit self, name: Str, contents: [u8]) {
+  @keep_start(name, contents, contents.size)
+  @show(name)
+}
+
 pub fn Caller.request(self, topics: [Text]) -> Text {
   var lines = topics.map(name => "want {name}")
   for name, held in @shown { lines.push("have {name} {held.revision}") }

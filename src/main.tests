@@ -1143,3 +1143,38 @@ test "dropping any articles from any copy leaves the rest with their background"
     expect Set.of(caller.shown.keys()) == Set.of(kept.flat_map(name => current.background_of(name)))
   })
 }
+
+// ## When too much is gone
+
+// Does all that README.md lets a caller do after `error too-many-gone`, which is to ask again.
+fn recover(edit caller: Caller) {
+  reply = ask("refresh\n{caller.request(["/"])}")
+  caller.receive(reply.trim_suffix("error too-many-gone\n"), (now, _) => check_background(now))
+}
+
+// How a caller holds the articles that have been removed.
+type Remains = chain | circle | parts
+
+test "a refresh can be finished, whichever limit is passed and however the names are held" {
+  (count, name_size) = each((50_001, 5), (2001, 1000))
+  remains = each(Remains.all)
+  var caller = Caller.new()
+  for i in 0..count {
+    previous = if i > 0 { i - 1 } else if remains is :circle { count - 1 } else { 0 }
+    contents = "requires: {previous.zero_pad(name_size)}"
+    if remains is :parts {
+      caller.keep_start(i.zero_pad(name_size), contents, 1)
+    } else {
+      caller.keep_shown(i.zero_pad(name_size), contents)
+    }
+  }
+
+  with_server([("lore/map", "abc")], () => {
+    caller.keep_shown("map", "abc")
+    expect ask("refresh\n{caller.request(["/"])}") == "finished /\nerror too-many-gone\n"
+
+    recover(edit caller)
+    expect ask("refresh\n{caller.request(["/"])}") == "finished /\nend\n"
+    expect caller.shown.keys() == ["map"]
+  })
+}
