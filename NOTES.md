@@ -20,6 +20,7 @@
 14. A request with no `drop` gets the same reply as it did before there was a `drop`.
 15. The server never starts without an article.
 16. A readable file that hasn't changed is never called `unreadable`, however many callers come.
+17. A caller that keeps README.md's duties can always finish a refresh, and never shows an article without its background.
 
 ## Other rules that a user would notice
 - The encyclopedia is a folder with a file for each article, map or timeline, which the server reads as it starts. To publish an edit, restart the server.

@@ -90,6 +90,7 @@ A caller has these duties:
 - After an interruption, ask again with the same topics, any `refresh` and `drop` lines, and what you now hold.
 - With `refresh`, give a `have` line for everything that you show, at whatever revision. An article that you leave out may still require one that's retired.
 - Go on showing a removed or dropped article until a whole `retire` line has come, whatever `unknown`, `gone` and `dropped` say. If the reply stops before that, forget its `gone` and `dropped` lines.
+- After `error too-many-gone`, follow the steps in [When too much is gone](#when-too-much-is-gone). Where they differ from the rest of this section, as by leaving out `have` lines, the steps come first.
 
 Try again later after the reasons `busy`, `stopping` and `timeout`. `busy` means that the server has no place for you, or has run short of something that it needs to read a file, so it can come partway through a reply. `unreadable NAME` means that the file is gone, has changed since the server started, or can't be read for a cause of its own. The rest are faults in the request: `bad-line`, `oversized NAME` for a `part` that's larger than its revision, `too-many-unknown`, `too-many-gone` and `no-refresh`.
 
@@ -160,6 +161,22 @@ The timeline stays, since the queen requires it:
     dropped places/dry-harbor
     retire 2
     end
+
+## When too much is gone
+Asking again won't get past `error too-many-gone`. These steps do the rest of that refresh, for any number of removed names, and fetch nothing that you hold. They build a list of articles to take out. **Go on showing those until step 3.**
+
+1. **Make the list.** Start it with whatever you hold that your `drop` lines cover. Then divide all the names that you hold, shown or not, into batches that are within both limits, as 1,900 names always are. For each batch, send just `refresh`, a `part NAME REVISION 0` for each name, and `go`. Add each name that's `gone` to the list, and ignore the `retire`.
+2. **Find out what has to stay.** Send one request, with no `refresh` or `drop`, that has:
+   - your usual topics, and then a `want` and a `have` for each article that you show and that isn't on the list
+   - a `part`, with its full size, for each article that you show and that is on the list
+   - your usual `part` lines
+
+   Take its pieces and markers as usual. Add each `unknown` name to the list. If an article on the list is marked `ready`, it exists and something needs it, so take it off.
+3. **When that reply's whole `end` line has come,** hide and delete all that you hold of what's on the list, all at once. You can now refresh as usual.
+
+If a request is interrupted, make it again, from the list and the articles that you have by then. If step 2 brings `error too-many-unknown`, a new edition has removed much more, so start again at step 1 with a new list.
+
+A new edition can come between any two requests. The list may then be out of date, but step 2 is answered from one edition, and its `end` means that all that's off the list is ready, with all of its background.
 
 ## What's proved
 These hold for every encyclopedia and request, within three limits:

@@ -8,6 +8,7 @@ pub data Held { revision: Text, size: Int, bytes: List<u8> = [] }
 pub type Caller {
   pub readonly shown: Map<Text, Held> = Map(),
   pub readonly staged: Map<Text, Held> = Map(),
+  leaving: Set<Text> = Set(),  // the list that README.md has it keep when too much is gone
 }
 
 pub fn Caller.new() -> Caller { Caller {} }
@@ -35,7 +36,16 @@ pub fn Caller.keep_shown(edit self, name: Str, contents: [u8]) {
 
 pub fn Caller.request(self, topics: [Text]) -> Text {
   var lines = topics.map(name => "want {name}")
-  for name, held in @shown { lines.push("have {name} {held.revision}") }
+  for name, held in @shown {
+    lines.push(
+      if @leaving.has(name) {
+        "part {name} {held.revision} {held.size}"
+      } else {
+        "have {name} {held.revision}"
+      }
+    )
+  }
+
   for name, held in @staged { lines.push("part {name} {held.revision} {held.bytes.size}") }
   "{lines.join("\n")}\ngo\n".trim_start()
 }
@@ -86,8 +96,13 @@ pub fn Caller.receive(edit self, reply: [u8], inspect: fn(Caller, [Str])) {
 fn number(word: Str) -> Int { word.to_int() else panic("{word} isn't a number") }
 
 fn Caller.begin(edit self, name: Str, take empty: Held) {
-  expect @shown.get(name)?.revision != empty.revision  // Nothing that's shown comes again.
-  if @staged.get(name)?.revision != empty.revision { @staged[name] = empty }
+  if @shown.get(name)?.revision == empty.revision {
+    // Nothing that's shown comes again. One that was listed as a `part` gets just its marker.
+    expect @leaving.has(name)
+    @staged.swap_remove(name)
+  } else if @staged.get(name)?.revision != empty.revision {
+    @staged[name] = empty
+  }
 }
 
 fn Caller.add_piece(edit self, name: Str, offset: Int, bytes: [u8]) {
@@ -97,7 +112,57 @@ fn Caller.add_piece(edit self, name: Str, offset: Int, bytes: [u8]) {
 }
 
 fn Caller.show(edit self, name: Str) {
+  was_leaving = @leaving.swap_remove(name)
+  if was_leaving and @shown.has(name) and not @staged.has(name) { return }
+
   held = @staged.swap_remove(name) else panic("{name} was announced twice")
   expect held.bytes.size == held.size and revision_of(held.bytes) == held.revision
   @shown[name] = held
+}
+
+// ## README.md's steps for when too much is gone
+
+// Step 1. Starts the list with what the drops cover, and returns the requests that find the rest.
+pub fn Caller.start_list(edit self, drops: [Text], batch_size: Size) -> List<Text> {
+  var held = copy @staged
+  for name, article in @shown { held[name] = article }
+  @leaving = Set.of(held.keys().filter(name => drops.any(drop => covers(drop, name))))
+
+  lines = held.map((name, article) => "part {name} {article.revision} 0\n")
+  lines.chunks(batch_size).map(batch => "refresh\n{batch.join("")}go\n")
+}
+
+fn covers(drop: Str, name: Str) -> Bool {
+  drop == "/" or drop == name or (drop.ends_with("/") and name.starts_with(drop))
+}
+
+// Takes in the reply to one of step 1's requests, which may be cut off anywhere.
+pub fn Caller.add_to_list(edit self, reply: Str) {
+  lines = reply.split('\n').list()
+  @leaving.extend(lines[..lines.size - 1].filter_map(line => "{try line.strip_prefix("gone ")}"))
+}
+
+// Step 2.
+pub fn Caller.request_what_stays(self, topics: [Text]) -> Text {
+  @request(topics + @shown.keys().filter(name => not @leaving.has(name)))
+}
+
+// Takes in the reply to step 2, which may be cut off anywhere, and takes step 3 if it's whole.
+pub fn Caller.receive_what_stays(edit self, reply: [u8], inspect: fn(Caller, [Str])) {
+  var rest = reply, has_ended = false
+  while rest.strip_prefix("unknown ")?.cut('\n') is some((name, some(after))) {
+    @leaving.add(name.utf8_lossy())
+    rest = after
+  }
+
+  @receive(rest, (now, words) => {
+    has_ended = words is ["end"]
+    inspect(now, words)
+  })
+
+  if has_ended {
+    leaving = replace(edit @leaving, Set())
+    @shown.retain((name, _) => not leaving.has(name))
+    @staged.retain((name, _) => not leaving.has(name))
+  }
 }

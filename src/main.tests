@@ -1146,10 +1146,12 @@ test "dropping any articles from any copy leaves the rest with their background"
 
 // ## When too much is gone
 
-// Does all that README.md lets a caller do after `error too-many-gone`, which is to ask again.
-fn recover(edit caller: Caller) {
-  reply = ask("refresh\n{caller.request(["/"])}")
-  caller.receive(reply.trim_suffix("error too-many-gone\n"), (now, _) => check_background(now))
+// Follows README.md's steps for after `error too-many-gone`, with no interruption.
+fn recover(edit caller: Caller, topics: [Text], drops: [Text] = []) {
+  for request in caller.start_list(drops, 1900) { caller.add_to_list(ask(request)) }
+  reply = ask(caller.request_what_stays(topics))
+  caller.receive_what_stays(reply, (now, _) => check_background(now))
+  check_background(caller)
 }
 
 // How a caller holds the articles that have been removed.
@@ -1173,7 +1175,7 @@ test "a refresh can be finished, whichever limit is passed and however the names
     caller.keep_shown("map", "abc")
     expect ask("refresh\n{caller.request(["/"])}") == "finished /\nerror too-many-gone\n"
 
-    recover(edit caller)
+    recover(edit caller, ["/"])
     expect ask("refresh\n{caller.request(["/"])}") == "finished /\nend\n"
     expect caller.shown.keys() == ["map"]
   })

@@ -37,11 +37,8 @@ fn Caller.ask(edit self, lines: [Text]) -> List<Text> {
   loop {
     line = connection.read_line(2000).utf8_lossy()
     match line.words().list() {
-      ["article", ..] => {}
-      ["piece", name, ..] => {
-        if @shown.has(name) { panic("a piece of {name} came twice") }
-        staged[name] = connection.read_line(2000).utf8_lossy()
-      }
+      ["article", name, ..] => if @shown.has(name) { panic("{name} came twice") }
+      ["piece", name, ..] => staged[name] = connection.read_line(2000).utf8_lossy()
       ["ready", _] => {
         for name, contents in staged { @shown[name] = contents }
         @check_background(staged)
@@ -67,8 +64,30 @@ fn Caller.check_routine_update(edit self, ending: Str) {
   if reply != ["finished /", ending] { panic("an update ended in {reply.last_items(2)}") }
 }
 
-// Does all that README.md lets a caller do after `error too-many-gone`, which is to ask again.
-fn Caller.recover(edit self) { @check_routine_update("end") }
+// Follows README.md's steps for after `error too-many-gone`.
+fn Caller.recover(edit self) {
+  var leaving = Set<Text>()
+  parts = @shown.map((name, contents) => "part {name} {revision_of(contents)} 0")
+  for batch in parts.chunks(50_000) {
+    for line in @ask(batch + ["refresh"]) {
+      if line.strip_prefix("gone ") is some(name) { leaving.add(name) }
+    }
+  }
+
+  lines = @shown.map((name, contents) => if leaving.has(name) {
+    "part {name} {revision_of(contents)} {contents.size}"
+  } else {
+    "want {name}\nhave {name} {revision_of(contents)}"
+  })
+
+  reply = @ask(["want /"] + lines)
+  if not reply.all(line => line.starts_with("finished ") or line == "end") {
+    panic("step 2 brought more than markers")
+  }
+
+  @shown.retain((name, _) => not leaving.has(name))
+  @check_background(@shown)
+}
 
 fn main() {
   program = Env.get("PROGRAM") else panic("PROGRAM isn't set")
