@@ -1180,3 +1180,112 @@ test "a refresh can be finished, whichever limit is passed and however the names
     expect caller.shown.keys() == ["map"]
   })
 }
+
+// What happens before one of the steps' requests, and where its reply is cut the first time.
+data Mishap { links: List<(Id, Id)>, removals: List<Id>, cut: Cut? }
+
+// Publishes an edition that has these changes.
+fn revise(edit current: Edition, links: [(Id, Id)], removals: [Id]) {
+  for (from, to) in links { current.link(from, to) }
+  for id in removals { current.remove(id) }
+  publish_edition(current)
+}
+
+test "the steps leave no loose end, wherever they're cut and whatever is published between them" (
+  first: [(Id, Id)],
+  first_cut: Cut?,
+  wanted: [Wanted],
+  drops: [Wanted],
+  in_step_1: [Mishap; 3],
+  in_step_2: [Mishap; 3],
+) {
+  with_server([("lore/map", "")], () => {
+    var current = Edition.new(first), caller = Caller.new()
+    publish_edition(current)
+    update_until(edit caller, current, [:everything], false, first_cut else (1 << 20))
+
+    for i, request in caller.start_list(drops.map(drop => "{drop.text}"), 3) {
+      Mishap { links, removals, cut } = in_step_1[i]
+      revise(edit current, links, removals)
+      reply = ask(request)
+      expect not reply.contains("article ")
+      if cut is some(size) { caller.add_to_list(reply.first_bytes(size)) }
+      caller.add_to_list(reply)
+    }
+
+    topics = wanted.map(topic => "{topic.text}")
+    for i, mishap in in_step_2 {
+      revise(edit current, mishap.links, mishap.removals)
+      reply = ask(caller.request_what_stays(topics))
+      size = if i == in_step_2.size - 1 { reply.size } else { mishap.cut else reply.size }
+      caller.receive_what_stays(reply.first_bytes(size), (now, _) => check_background(now))
+      check_background(caller)
+      if size >= reply.size { break }
+    }
+
+    expect caller.shown.all((name, _) => current.has(name) and current.is_ready(caller, name))
+    expect topics.all(topic => current.articles_of(topic).all(name => caller.shown.has(name)))
+  })
+}
+
+test "the steps leave the same articles on show as a refresh would" (
+  first: [(Id, Id)],
+  first_cut: Cut?,
+  links: [(Id, Id)],
+  removals: [Id],
+  wanted: [Wanted],
+  dropped: [Wanted],
+) {
+  with_server([("lore/map", "")], () => {
+    var current = Edition.new(first), caller = Caller.new()
+    publish_edition(current)
+    update_until(edit caller, current, [:everything], false, first_cut else (1 << 20))
+    revise(edit current, links, removals)
+
+    drops = dropped.map(drop => "{drop.text}")
+    var refreshed = copy caller
+    update_until(edit refreshed, current, wanted, true, 1 << 20, drops)
+    recover(edit caller, wanted.map(topic => "{topic.text}"), drops)
+    expect caller.shown == refreshed.shown
+  })
+}
+
+test "a listed article that's back and needed stays, and isn't fetched, wherever step 2 is cut" {
+  with_server([("lore/map", "")], () => {
+    // At first, p/a requires p/b. By step 1, map and z are gone.
+    var current = Edition.new([(6, 2)]), before = Caller.new()
+    publish_edition(current)
+    update_until(edit before, current, [:everything], false, 1 << 20)
+    revise(edit current, [], [4, 1])
+    for request in before.start_list([], 1900) { before.add_to_list(ask(request)) }
+
+    // By step 2, p/b is gone too, and p/a requires map, which is back.
+    revise(edit current, [(6, 4)], [2])
+    reply = ask(before.request_what_stays([]))
+    expect outline(reply).contains("map: ready 1; p/a: @0 ready 1;")
+
+    for cut in 0..reply.size {
+      var caller = copy before
+      caller.receive_what_stays(reply.first_bytes(cut), (now, _) => check_background(now))
+      expect caller.shown.size == before.shown.size
+
+      rest = ask(caller.request_what_stays([]))
+      caller.receive_what_stays(rest, (now, _) => check_background(now))
+      expect caller.shown.keys().sorted() == current.articles_of("/")
+    }
+  })
+}
+
+test "the steps start again if much more is removed after step 1" {
+  with_server([("lore/map", "abc")], () => {
+    // This list is from an edition that still had all of these.
+    var caller = Caller.new()
+    for i in 0..1001 { caller.keep_shown("{i}", "requires: map") }
+    caller.keep_shown("map", "abc")
+    _ = caller.start_list([], 1900)
+    expect ask(caller.request_what_stays([])) == "error too-many-unknown\n"
+
+    recover(edit caller, [])
+    expect caller.shown.keys() == ["map"]
+  })
+}
