@@ -3,7 +3,12 @@ import codec
 import crc
 import sha256
 
-pub data Held { revision: Text, size: Int, bytes: List<u8> = [] }
+pub data Held {
+  revision: Text,
+  size: Int,
+  bytes: List<u8> = [],
+  is_damaged: Bool = false,  // by the test, since the server must never be the cause
+}
 
 pub type Caller {
   pub readonly shown: Map<Text, Held> = Map(),
@@ -32,6 +37,13 @@ pub fn Caller.keep_start(edit self, name: Str, contents: [u8], size: Size) {
 pub fn Caller.keep_shown(edit self, name: Str, contents: [u8]) {
   @keep_start(name, contents, contents.size)
   @show(name)
+}
+
+// Changes a byte that the caller has kept out of sight.
+pub fn Caller.damage(edit self, name: Str, at: Int) {
+  edit held = @staged.get(name) else panic("{name} isn't held")
+  held.bytes[at] ^= 1
+  held.is_damaged = true
 }
 
 pub fn Caller.request(self, topics: [Text]) -> Text {
@@ -116,7 +128,8 @@ fn Caller.show(edit self, name: Str) {
   if was_leaving and @shown.has(name) and not @staged.has(name) { return }
 
   held = @staged.swap_remove(name) else panic("{name} was announced twice")
-  expect held.bytes.size == held.size and revision_of(held.bytes) == held.revision
+  expect held.bytes.size == held.size
+  expect held.is_damaged or revision_of(held.bytes) == held.revision
   @shown[name] = held
 }
 

@@ -661,6 +661,46 @@ test "an edit is noticed in a map that ends with its own CRC-32" {
   })
 }
 
+// ## Bytes that are damaged in the caller's hands
+
+const timeline: [u8] = embed "../sample/timelines/third-age"
+const war: [u8] = embed "../sample/events/salt-war"
+const queen: [u8] = embed "../sample/people/isolde"
+
+test "a damaged byte in README.md's example of resuming is found, and mended by asking again" {
+  sample: List<(Str, [u8])> = [
+    ("lore/timelines/third-age", timeline),
+    ("lore/events/salt-war", war),
+    ("lore/people/isolde", queen),
+  ]
+  with_server(sample, () => {
+    var caller = Caller.new()
+    caller.keep_shown("timelines/third-age", timeline)
+    caller.keep_start("events/salt-war", war, 116)
+    caller.keep_start("people/isolde", queen, 60)
+    caller.damage("people/isolde", 30)
+
+    first = ask(caller.request(["people/isolde"]))
+    expect outline(first).starts_with("events/salt-war: people/isolde: @60 ready 2;")
+    caller.receive(first, (_, _) => {})
+    expect caller.shown.keys() == ["timelines/third-age"]
+
+    request = caller.request(["people/isolde"])
+    expect request == """
+      want people/isolde
+      have timelines/third-age 06a5778e15f31313
+      part events/salt-war 8055da0a07dccf34 116
+      go
+
+      """
+    second = ask(request)
+    expect second.lines().filter(line => line.starts_with("piece ")).join("; ")
+      == "piece people/isolde 0 135 7da487a2"
+    caller.receive(second, (_, _) => {})
+    expect caller.shows("people/isolde", queen) and caller.shows("events/salt-war", war)
+  })
+}
+
 // ## Files that were still being copied at the start
 
 const half_copied: List<(Str, [u8])> = [("lore/a", "Isolde was\n"), ("lore/map", "abc")]
