@@ -1005,6 +1005,39 @@ test "a download stops at the first article it lacks whose file is gone or has a
   })
 }
 
+// How much of an article a caller has kept, and which of those bytes is damaged.
+data Kept { size: u8, damaged_at: u8? }
+
+test "whichever kept bytes are damaged, a caller only shows whole articles, and gets them all" (
+  links: [(Id, Id)],
+  kept: [Kept; article_count],
+  topics: [Id],
+  cuts: [Cut],
+) {
+  var caller = Caller.new()
+  for article, held in kept {
+    contents = contents_of(links, article)
+    size = Int(held.size) % contents.size + 1
+    caller.keep_start("{article}", contents, size)
+    if held.damaged_at is some(at) { caller.damage("{article}", Int(at) % size) }
+  }
+
+  with_server([("lore/0", "")], () => {
+    publish(links)
+
+    // Each damaged article may cost one more request.
+    for size in cuts.map(cut => Int(cut)) + List.filled(article_count + 1, 1 << 20) {
+      reply = ask(caller.request(topics.map(topic => "{topic}")))
+      caller.receive(reply.first_bytes(size), (now, words) => {
+        check_rules(now, words, links, topics)
+        expect now.shown.all((name, _) => name.to_int() is some(id) and is_current(now, links, id))
+      })
+    }
+
+    expect topics.all(topic => is_finished(caller, links, topic))
+  })
+}
+
 test "a download can be cut at any byte, and finished by the next" {
   links: List<(Id, Id)> = [(0, 1), (1, 0), (1, 2), (3, 2)]
   with_server([("lore/0", "")], () => {
