@@ -9,7 +9,7 @@
 3. Nothing that I already hold at the right revision is sent again, even if it's only the start of an article.
 4. Whenever I connect, the download goes on with my most wanted topic that's still unfinished, and brings nothing that this topic doesn't need. A refresh only begins when every topic is finished.
 5. When I'm told that the download is over, every topic that I named, and that exists, is ready.
-6. What I'm sent under a revision is that revision's bytes, and I can check each piece.
+6. What I'm sent under a revision is that revision's bytes, and I can check each piece and each whole article.
 7. The server never starts with a near miss in an article, and looking for them adds little to the time that a start takes. README.md says what a near miss is.
 8. I'm never told to show an article whose file was gone, or had a different size than at the start, when my download came to it.
 9. Wherever a download stops, I've never been told to hide an article that something I still show may require, even at an older revision.
@@ -20,7 +20,7 @@
 14. A request with no `drop` gets the same reply as it did before there was a `drop`.
 15. The server never starts without an article.
 16. A readable file that hasn't changed is never called `unreadable`, however many callers come.
-17. A caller that keeps README.md's duties can always finish a refresh, and never shows an article without its background.
+17. A caller that keeps README.md's duties can always finish a refresh, and never shows a damaged article or one without its background.
 
 ## Other rules that a user would notice
 - The encyclopedia is a folder with a file for each article, map or timeline, which the server reads as it starts. To publish an edit, restart the server.

@@ -35,6 +35,12 @@ Had the line dropped 60 bytes into the queen, this would fetch just her last 75:
     go
     END
 
+No CRC covers her first 60 bytes. So at `ready 2`, before it shows either article, the caller checks all its bytes of each against the revision. These should print `8055da0a07dccf34` and `736c1b4dd8d8fc02`:
+
+    sha256sum events/salt-war people/isolde | cut -c 1-16
+
+If the queen fails, the caller shows neither her nor the war. It hangs up, discards her bytes, and asks again with the same `part` line for the war and none for her. That fetches just her 135 bytes, and it checks both again at the next `ready 2`.
+
 There's no sign-in or encryption, so anyone who can reach the port can read the encyclopedia.
 
 ## The encyclopedia
@@ -74,7 +80,7 @@ A connection carries one request and its reply. Lines are UTF-8, and end in LF (
 | `unknown NAME` | There's no such article, or the folder has none. The others are still sent. |
 | `article NAME REVISION SIZE` | This article is in the current group. Any pieces that you lack come next. |
 | `piece NAME OFFSET SIZE CRC` | SIZE bytes follow, at most 65,536, and then an LF. CRC is their CRC-32, in hex. |
-| `ready COUNT` | Show the COUNT articles that were announced since the last `ready`, all at once. |
+| `ready COUNT` | Check the COUNT articles that were announced since the last `ready`, and show them all at once. |
 | `finished NAME` | This topic and all of its background are ready. |
 | `gone NAME` | You listed this name, and no article has it. Go on showing it for now. |
 | `dropped NAME` | You listed this article and asked to drop it, and nothing that you keep needs it. Go on showing it for now. |
@@ -87,10 +93,13 @@ A folder's articles are taken in the byte order of their names, each after its b
 A caller has these duties:
 - Keep pieces out of sight, and go on showing any older revision, until a whole `ready` line has come.
 - If a piece fails its check, drop it and hang up.
+- At each `ready`, check each whole article against its revision before you show any of them. The revision is the first 16 hex digits of the article's SHA-256. If one fails, show none of that group, and hang up, since what follows may require it. Discard the bytes that failed, and ask again.
 - After an interruption, ask again with the same topics, any `refresh` and `drop` lines, and what you now hold.
 - With `refresh`, give a `have` line for everything that you show, at whatever revision. An article that you leave out may still require one that's retired.
 - Go on showing a removed or dropped article until a whole `retire` line has come, whatever `unknown`, `gone` and `dropped` say. If the reply stops before that, forget its `gone` and `dropped` lines.
 - After `error too-many-gone`, follow the steps in [When too much is gone](#when-too-much-is-gone). Where they differ from the rest of this section, as by leaving out `have` lines, the steps come first.
+
+If an article that you already show turns out to be damaged, give `0000000000000000` as the revision in its `have` line, and a refresh replaces it.
 
 Try again later after the reasons `busy`, `stopping` and `timeout`. `busy` means that the server has no place for you, or has run short of something that it needs to read a file, so it can come partway through a reply. `unreadable NAME` means that the file is gone, has changed since the server started, or can't be read for a cause of its own. The rest are faults in the request: `bad-line`, `oversized NAME` for a `part` that's larger than its revision, `too-many-unknown`, `too-many-gone` and `no-refresh`.
 

@@ -63,7 +63,7 @@ pub fn Caller.request(self, topics: [Text]) -> Text {
 }
 
 // Takes in a reply, which may be cut off anywhere. Calls `inspect` after each whole message, with
-// the words of its line.
+// the words of its line. Hangs up at a group that has a damaged article.
 pub fn Caller.receive(edit self, reply: [u8], inspect: fn(Caller, [Str])) {
   var rest = reply, announced = List<Text>(), going = List<Text>()
   loop {
@@ -84,6 +84,7 @@ pub fn Caller.receive(edit self, reply: [u8], inspect: fn(Caller, [Str])) {
       }
       ["ready", count] => {
         expect number(count) == announced.size
+        if @discard_damaged(announced) { return }
         for name in announced { @show(name) }
         announced.clear()
       }
@@ -123,14 +124,27 @@ fn Caller.add_piece(edit self, name: Str, offset: Int, bytes: [u8]) {
   held.bytes.extend(bytes)
 }
 
+// Checks each new article of a group against its revision, and returns true if any fails.
+fn Caller.discard_damaged(edit self, group: [Text]) -> Bool {
+  var has_failed = false
+  for name in group {
+    held = @staged.get(name) else continue
+    expect held.bytes.size == held.size
+    if revision_of(held.bytes) != held.revision {
+      expect held.is_damaged
+      @staged.swap_remove(name)
+      has_failed = true
+    }
+  }
+
+  has_failed
+}
+
 fn Caller.show(edit self, name: Str) {
   was_leaving = @leaving.swap_remove(name)
   if was_leaving and @shown.has(name) and not @staged.has(name) { return }
 
-  held = @staged.swap_remove(name) else panic("{name} was announced twice")
-  expect held.bytes.size == held.size
-  expect held.is_damaged or revision_of(held.bytes) == held.revision
-  @shown[name] = held
+  @shown[name] = @staged.swap_remove(name) else panic("{name} was announced twice")
 }
 
 // ## README.md's steps for when too much is gone
