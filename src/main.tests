@@ -248,6 +248,13 @@ test "the server names every loose end, and doesn't start" {
   expect log.contains(`"b" requires myth, which doesn't exist`)
 }
 
+test "a loose end is reported with both of its names in full" {
+  name = List.filled(5, "a".repeat(204)).join("/")
+  missing = name.replace("a", "b")
+  expect refusal_to_start([("lore/{name}", "requires: {missing}")])
+    .contains("\"{name}\" requires \"{missing}\", which doesn't exist")
+}
+
 test "the server refuses a folder that it couldn't serve in full" {
   expect refusal_to_start([("lore/two words", "x")]).contains("can't be an article's name")
   expect refusal_to_start([]).contains("no such file or folder")
