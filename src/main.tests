@@ -1,10 +1,11 @@
 // These tests run the real main on a simulated network, disk and clock.
 import crc
+import file_details
 import io
 import net
 import tasks
 import server/scenarios {
-  checkpoint, close, remove_file, run_command, send_sigterm, start, wait, write_bytes,
+  checkpoint, close, main_host, remove_file, run_command, send_sigterm, start, wait, write_bytes,
   write_bytes_until, write_file,
 }
 import ./caller { Caller, revision_of }
@@ -33,10 +34,15 @@ fn ask(request: [u8], connection: Str = "caller") -> Text {
 }
 
 // Returns what the server logs as it refuses to start.
-fn refusal_to_start(files: [(Str, [u8])], empty_folder: Path? = none) -> Text {
+fn refusal_to_start(files: [(Str, [u8])]) -> Text {
+  refusal_after(files, () => {})
+}
+
+// The same, once `prepare` has made anything on the disk that isn't a plain file.
+fn refusal_after(files: [(Str, [u8])], prepare: fn()) -> Text {
   var log = ""
   scenarios.run(main, autostart: false, files: files, () => {
-    if empty_folder is some(folder) { io.make_folders(folder) }
+    prepare()
     result = run_command(arguments.join(" "))
     expect result.exit_code == 1 and not result.stdout.contains("listening")
     log = result.stderr
@@ -262,8 +268,8 @@ test "the server refuses a folder that it couldn't serve in full" {
 
 test "the server doesn't start on a folder that has no articles" {
   report = `"lore" has no articles`
-  expect refusal_to_start([], empty_folder: "lore").contains(report)
-  expect refusal_to_start([("lore/.keep", "")], empty_folder: "lore/maps").contains(report)
+  expect refusal_after([], () => io.make_folders("lore")).contains(report)
+  expect refusal_after([("lore/.keep", "")], () => io.make_folders("lore/maps")).contains(report)
   expect refusal_to_start([("lore/.git/config", "x")]).contains(report)
 }
 
@@ -613,6 +619,56 @@ test "the near miss that stops the start is the one that a plain reading finds" 
     log = refusal_to_start([("lore/a", file), ("lore/b", "requires: nowhere")])
     expect not log.contains("is nearly")
   }
+}
+
+// ## Names in the log
+
+// Each thing that the server may have to say about one file.
+type Complaint =
+  | has_loose_end
+  | is_missing
+  | has_near_miss
+  | has_bad_name
+  | is_pipe
+  | is_denied
+  | is_removed_later
+
+// Returns what the server logs when the complaint is about the file with this name.
+fn log_of(complaint: Complaint, name: Str) -> Text {
+  path = "lore/{name}"
+  match complaint {
+    :has_loose_end => refusal_to_start([(path, "requires: ghost")])
+    :is_missing => refusal_to_start([("lore/a", "requires: {name}")])
+    :has_near_miss => refusal_to_start([(path, "requires:")])
+    :has_bad_name => refusal_to_start([(path, "")])
+    :is_pipe => refusal_after([(path, "")], () => {
+      folder: Path = "lore"
+      file = folder.inside(name) else panic("a bad name")
+      io.remove(file)
+      file_details.make_pipe(file, 0o600)
+    })
+    :is_denied =>
+      refusal_after([(path, "")], () => main_host().edit_disk(disk => { disk.denied = [path] }))
+    :is_removed_later => {
+      var log = ""
+      with_server([(path, "")], () => {
+        since = checkpoint()
+        remove_file(path)
+        expect ask("want {name}\ngo\n").ends_with("error unreadable {name}\n")
+        log = since.log_lines().filter(line => line.contains("can't send")).join("\n")
+      })
+
+      log
+    }
+  }
+}
+
+test "whatever the server logs about a file, it gives the whole name" {
+  complaint = each(Complaint.all)
+  folders = "{each("d".repeat(198), "é".repeat(99))}/".repeat(4)
+  last_letter = if complaint is :has_bad_name { " " } else { "z" }
+  name = folders + "a".repeat(each(900, 1000, 1001, 1024) - folders.size - 1) + last_letter
+  expect log_of(complaint, name).contains("{name}\"")
 }
 
 // ## The bytes of a large article
