@@ -28,6 +28,7 @@
 - If an article requires one that doesn't exist, the server refuses to start, and names each such loose end.
 - The server doesn't remember a caller. One that reconnects names its topics again, most wanted first, and lists what it now holds.
 - Files and folders whose names begin with a dot aren't served. The server refuses to start if it finds a symbolic link or another special file.
+- When the server logs something about a file or a loose end, any name of up to 1,024 bytes is given in full.
 - A name has at most 1,024 bytes, and no spaces or control characters. The server refuses to start if a file has any other name. Names are compared byte for byte, so case and accents matter.
 - `requires:` may be in either case, and indented by any of Unicode's spaces or invisible marks. Any of those spaces can separate its names. An article may be in UTF-8, or in UTF-16 with a byte-order mark, and has the same requirements in both. Its lines may end in LF, CR LF or CR alone. It may require itself.
 - In a near miss, letters and digits are those of any script. An invisible mark is neither, and nor is a byte that isn't text. Lines are counted from 1, and LF, CR LF and CR alone each end one.

@@ -10,6 +10,7 @@ import net
 import tasks
 import server/listener
 import ./catalog { Catalog, Faults, NoArticles }
+import ./logged
 import ./shelf
 import ./talk
 
@@ -24,10 +25,10 @@ const near_miss_advice = """
   """
 
 fn load_catalog(folder: Path) -> Catalog {
-  articles = shelf.scan(folder)
+  articles = shelf.scan(folder) catch io.Error(e) { fail error.other(logged.file_failure(e)) }
   Catalog.new(articles) catch e {
     match e {
-      NoArticles(_) => fail error.other("{folder.display()} has no articles")
+      NoArticles(_) => fail error.other("{logged.in_full(folder.display())} has no articles")
       Faults(found) => fail report_faults(found)
     }
   }
@@ -35,9 +36,7 @@ fn load_catalog(folder: Path) -> Catalog {
 
 // Prints each fault, and returns the error that ends the program.
 fn report_faults(found: Faults) -> error.Error {
-  for (name, missing) in found.loose_ends {
-    Log.line("{name} requires {missing}, which doesn't exist")
-  }
+  for (name, missing) in found.loose_ends { Log.line(logged.loose_end(name, missing)) }
 
   if found.near_misses.is_empty() { return error.other("the encyclopedia has loose ends") }
 

@@ -5,7 +5,7 @@ import io
 import net
 import tasks
 import server/scenarios {
-  checkpoint, close, main_host, remove_file, run_command, send_sigterm, start, wait, write_bytes,
+  checkpoint, close, remove_file, run_command, send_sigterm, start, wait, write_bytes,
   write_bytes_until, write_file,
 }
 import ./caller { Caller, revision_of }
@@ -635,6 +635,8 @@ type Complaint =
 
 // Returns what the server logs when the complaint is about the file with this name.
 fn log_of(complaint: Complaint, name: Str) -> Text {
+  folder: Path = "lore"
+  file = folder.inside(name) else panic("a bad name")
   path = "lore/{name}"
   match complaint {
     :has_loose_end => refusal_to_start([(path, "requires: ghost")])
@@ -642,13 +644,10 @@ fn log_of(complaint: Complaint, name: Str) -> Text {
     :has_near_miss => refusal_to_start([(path, "requires:")])
     :has_bad_name => refusal_to_start([(path, "")])
     :is_pipe => refusal_after([(path, "")], () => {
-      folder: Path = "lore"
-      file = folder.inside(name) else panic("a bad name")
       io.remove(file)
       file_details.make_pipe(file, 0o600)
     })
-    :is_denied =>
-      refusal_after([(path, "")], () => main_host().edit_disk(disk => { disk.denied = [path] }))
+    :is_denied => refusal_after([(path, "")], () => file_details.chmod(file, 0))
     :is_removed_later => {
       var log = ""
       with_server([(path, "")], () => {

@@ -6,6 +6,7 @@ import server/listener { Connection }
 import ./article { Article }
 import ./catalog { Catalog }
 import ./download { Download, Step }
+import ./logged
 import ./protocol { Refusal, command_of }
 import ./request {
   Request, are_holdings_in, asks_for_refresh, asks_to_drop, dropped_in, is_gone_in, refreshed_in,
@@ -243,7 +244,7 @@ fn encode(step: Step, catalog: Catalog, folder: Path) -> List<u8> {
 
 // Logs the cause, and returns what the caller is told.
 fn report_failed_read(article: Article, cause: io.Error) -> Refusal {
-  Log.line("can't send an article: {cause}")
+  Log.line("can't send an article: {logged.file_failure(cause)}")
   Refusal { reason: if shelf.is_shortage(cause) { "busy" } else { "unreadable {article.name}" } }
 }
 
