@@ -1,7 +1,7 @@
 # Notes
 
 ## Open questions about the spec
-- What should `drop` do with an article that something I keep requires, as in `drop map` while I show `z`? The ticket would take it out, which breaks rules 9 and 10. So it stays, and I only learn that from getting no `dropped` for it. Should the reply say why?
+None.
 
 ## Rules that must always hold
 1. I'm never told to show an article before I have all of it, and all that it requires, however indirectly.
@@ -34,6 +34,7 @@
 - In a near miss, letters and digits are those of any script. An invisible mark is neither, and nor is a byte that isn't text. Lines are counted from 1, and LF, CR LF and CR alone each end one.
 - Binary maps are searched for requirements and near misses too. So a file that begins with UTF-16's mark is read both as UTF-16 and as UTF-8, and what either reading finds counts.
 - A topic that's named twice keeps its first place. A request may name at most 1,000 topics that don't exist. A folder with no articles is one of those.
+- Rules 9 and 10 take my word that a refresh lists all that I show. The batches in README.md's steps for when too much is gone don't, so their `retire` is ignored.
 - Only `want` and `drop` can name a folder. In a `have` or a `part`, a name that ends in `/` is one that no article has.
 - A request's lines may come in any order before `go`. If several are about one article, the one that holds the most of the current revision counts. Without `refresh`, those about articles that no longer exist are ignored.
 - An article that I ask to drop stays if a topic, or an article that I'll go on showing, requires it at the server's revision, however indirectly. So a circle that I show goes whole or not at all. One that stays is refreshed in its usual place, as if I hadn't dropped it.

@@ -138,7 +138,7 @@ The duel is retired last, since the older queen may require it:
     retire 1
     end
 
-A refresh can retire up to 50,000 different names, of up to 2,000,000 bytes in all. Past either limit, the topics and step 1 are still sent, and the reply ends in `error too-many-gone`, with no `gone` or `dropped` lines. Dropped articles don't count towards either limit.
+A refresh can retire up to 50,000 different names, of up to 2,000,000 bytes in all. Past either limit, the topics and step 1 are still sent, and the reply ends in `error too-many-gone`, with no `gone` or `dropped` lines. Dropped articles don't count towards either limit. [When too much is gone](#when-too-much-is-gone) says how to go on.
 
 ## Dropping what you've finished with
 `drop` may come anywhere before `go`, and may be repeated or overlap another. `drop /` covers everything. It's part of a refresh, so if an otherwise good request has no `refresh`, the whole reply is `error no-refresh`.
@@ -230,9 +230,12 @@ The graph library finds the groups. That they can be put in order, with backgrou
 ## What's only tested
 - Which files are served, under what names, and which are refused.
 - Finding the `requires:` lines and the near misses, in UTF-8 and UTF-16, which is compared with a plain version. The decoding of UTF-16 is tried on every character.
-- That a sound folder is accepted, in good time, and that a file that hasn't changed is never called `unreadable`.
+- That a sound folder is accepted, in good time, and that a file that hasn't changed is never called `unreadable`. Each call to the disk is tried with each way that it can fail.
+- That downloads outlast a rush of callers.
+- That the log gives names in full.
+- That a caller who keeps the duties never shows a damaged article, and that the steps for when too much is gone finish and leave no loose end.
 - That a group holds nothing more than one circle. Rule 4 of NOTES.md rests on this, and so does a `drop` keeping no more than it has to.
 - Writing out the `article`, `piece` and `unknown` messages: that they carry the right name, revision, numbers, bytes and CRC.
 - Sending the queued messages, which reason an `error` gives, timeouts, shutting down and memory.
 
-The tests include a caller that checks the rules after every message, on generated encyclopedias whose articles are edited, added and removed between interrupted downloads, refreshes and drops. test/run.stet runs the built server with 20,000 articles and eight callers that check every byte and keep hanging up. test/largest_request.stet sends it a request that wants, holds, drops and refreshes 100,000 articles, and test/refresh.stet sends refreshes at and past the limits on what's gone, a million `drop` lines, and a drop of 100,000 articles.
+The tests include a caller that checks the rules after every message, on generated encyclopedias whose articles are edited, added and removed between interrupted downloads, refreshes and drops. test/run.stet runs the built server with 20,000 articles and eight callers that check every byte and keep hanging up. test/largest_request.stet sends it a request that wants, holds, drops and refreshes 100,000 articles, and test/refresh.stet sends refreshes at and past the limits on what's gone, a million `drop` lines, and a drop of 100,000 articles. test/rename.stet follows the steps after 60,000 articles are moved, and test/rush.stet sends 2,000 callers at once at a server that may open 1,024 files.
