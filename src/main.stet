@@ -49,8 +49,8 @@ fn report_faults(found: Faults) -> error.Error {
   error.other("the encyclopedia has near misses")
 }
 
-// The exit code is 2 for a bad option, and 1 for any other failure.
-fn main() {
+// The exit code is 2 for a bad option, and 1 for any other failure. The tests in scenes/ call this.
+pub fn main() {
   Options { listen: address, lore } = cli.read<Options>("lore")
   folder = lore.path()
   catalog = load_catalog(folder)

@@ -51,20 +51,6 @@ fn refusal_after(files: [(Str, [u8])], prepare: fn()) -> Text {
   log
 }
 
-test "an article is sent with its revision and a checksum" {
-  with_server([("lore/maps/coast", "abc")], () => {
-    expect ask("want maps/coast\r\ngo\r\n") == """
-      article maps/coast ba7816bf8f01cfea 3
-      piece maps/coast 0 3 352441c2
-      abc
-      ready 1
-      finished maps/coast
-      end
-
-      """
-  })
-}
-
 // The queen and the war refer to each other, and both rest on the map.
 const world: List<(Str, [u8])> = [
   ("lore/harbor", "requires: map"),
@@ -86,15 +72,6 @@ fn outline(reply: Str) -> Text {
     .join(" ")
 }
 
-test "background is ready first, a circle is ready together, and topics keep their order" {
-  with_server(world, () => {
-    expect outline(ask("want queen\nwant harbor\nwant queen\ngo\n"))
-      == "map: @0 ready 1; queen: @0 war: @0 ready 2; finished queen; "
-        + "harbor: @0 ready 1; finished harbor; end;"
-    expect ask("go\n") == "end\n"
-  })
-}
-
 // Begins a line about the current revision of one of the world's articles.
 fn holding(command: Str, name: Str) -> Text {
   (_, contents) = world.first_where(file => file.0 == "lore/{name}") else panic("no such article")
@@ -103,138 +80,6 @@ fn holding(command: Str, name: Str) -> Text {
 
 // Outlines the reply to a request that has these lines.
 fn download(lines: [Text]) -> Text { outline(ask("{lines.join("\n")}\ngo\n")) }
-
-test "what's held at the right revision isn't sent again" {
-  with_server(world, () => {
-    expect download(["want harbor", holding("have", "map")])
-      == "harbor: @0 ready 1; finished harbor; end;"
-    expect download(["want harbor", holding("have", "map"), holding("have", "harbor")])
-      == "finished harbor; end;"
-    expect download(["want queen", holding("have", "map"), holding("have", "queen")])
-      == "war: @0 ready 1; finished queen; end;"
-  })
-}
-
-test "the background of a held article is brought up to date" {
-  with_server(world, () => {
-    older = each("have map 0123456789abcdef", "part map 0123456789abcdef 99")
-    expect download(["want harbor", holding("have", "harbor"), older, "have gone 0123456789abcdef"])
-      == "map: @0 ready 1; finished harbor; end;"
-  })
-}
-
-test "a reconnection goes on from the last byte, and repeats a marker that was missed" {
-  with_server(world, () => {
-    expect download([
-      "want harbor",
-      "want queen",
-      holding("have", "map"),
-      holding("have", "harbor"),
-      "{holding("part", "queen")} 17",
-      "{holding("part", "war")} 4",
-    ]) == "finished harbor; queen: war: @4 ready 2; finished queen; end;"
-  })
-}
-
-test "of several lines about one article, the one that holds the most counts" {
-  with_server(world, () => {
-    part = holding("part", "map")
-    expect download(["want map", "{part} 2", "{part} 1", "have map 0123456789abcdef"])
-      == "map: @2 ready 1; finished map; end;"
-    expect download(["want map", holding("have", "map"), "{part} 1"]) == "finished map; end;"
-    expect download(["want map", "{part} 4"]) == "error oversized map;"
-  })
-}
-
-test "a large article resumes partway through a block, and an empty one has no pieces" {
-  atlas = "x".repeat(150_000)
-  with_server([("lore/atlas", atlas), ("lore/blank", "")], () => {
-    expect download(["want atlas", "want blank", "part atlas {revision_of(atlas)} 60000"])
-      == "atlas: @60000 @65536 @131072 ready 1; finished atlas; "
-        + "blank: ready 1; finished blank; end;"
-  })
-}
-
-test "an index that requires a thousand articles on one line comes after them all" {
-  names = List.filled_by(1000, i => "people/{i}")
-  var files: List<(Text, Text)> = [("lore/index", "requires: {names.join(" ")}")]
-  for name in names { files.push(("lore/{name}", "")) }
-  with_server(files.map(file => (file.0[..], file.1.bytes)), () => {
-    expect download(["want index"])
-      == "{names.map(name => "{name}: ready 1; ").join("")}index: @0 ready 1; finished index; end;"
-  })
-}
-
-test "an article whose requirement is indented with no-break spaces comes after its background" {
-  with_server([("lore/harbor", "Harbor\n\u{a0}\u{a0}requires: map"), ("lore/map", "abc")], () => {
-    expect download(["want harbor"]) == "map: @0 ready 1; harbor: @0 ready 1; finished harbor; end;"
-  })
-}
-
-test "an article that Notepad saved as UTF-16 comes after its background" {
-  harbor = concat([[0xff, 0xfe], "Harbor\r\nrequires: map".bytes.flat_map(byte => [byte, 0])])
-  with_server([("lore/harbor", harbor), ("lore/map", "abc")], () => {
-    expect download(["want harbor"]) == "map: @0 ready 1; harbor: @0 ready 1; finished harbor; end;"
-  })
-}
-
-// The file is read in many chunks, and some of them end between the two halves of the name.
-test "a name that takes a surrogate pair is whole throughout a large UTF-16 article" {
-  article = in_utf16("requires:{" 🗺".repeat(200_000)}", each(false, true))
-  with_server([("lore/a", article), ("lore/🗺", "x"), ("lore/map", "abc")], () => {
-    pieces = List.filled_by(article.size.ceil_div(65_536), i => "@{i * 65_536}").join(" ")
-    expect download(["want a"]) == "🗺: @0 ready 1; a: {pieces} ready 1; finished a; end;"
-  })
-}
-
-test "names that differ only in case or in how an accent is written are different articles" {
-  with_server([("lore/Ré", "requires: ré"), ("lore/ré", "abc")], () => {
-    expect download(["want Ré", "want RÉ", "want Re\u{301}"])
-      == "unknown RÉ; unknown Re\u{301}; ré: @0 ready 1; Ré: @0 ready 1; finished Ré; end;"
-  })
-}
-
-test "an unknown topic is reported, and the others are still sent" {
-  with_server(world, () => {
-    expect download(["want atlantis", "want map", "want atlantis"])
-      == "unknown atlantis; map: @0 ready 1; finished map; end;"
-    expect download(List.filled_by(1000, i => "want {i}")).ends_with("unknown 999; end;")
-    expect download(List.filled_by(1001, i => "want {i % 1000}")).ends_with("unknown 999; end;")
-    expect download(List.filled_by(1001, i => "want {i}")) == "error too-many-unknown;"
-  })
-}
-
-test "a bad line closes the connection" {
-  with_server([("lore/a", "abc")], () => {
-    line = each(
-      "",
-      "hello",
-      "want",
-      "want a b",
-      "want \u{1b}",
-      "go now",
-      "have a",
-      "have a 12",
-      "have a 0123456789abcdeg",
-      "part a 0123456789abcdef -1",
-      "part a 0123456789abcdef 9223372036854775807",
-      "x".repeat(5000),
-    )
-    expect ask("{line}\nwant a\ngo\n") == "error bad-line\n"
-  })
-}
-
-test "hidden files, and those outside the folder, aren't served" {
-  unserved: List<(Str, [u8])> = [
-    ("lore/.git/config", "x"),
-    ("lore/maps/.draft", "x"),
-    ("secret", "x"),
-  ]
-  with_server(unserved + [("lore/a", "abc")], () => {
-    name = each(".git/config", "maps/.draft", "../secret", "maps")
-    expect ask("want {name}\ngo\n") == "unknown {name}\nend\n"
-  })
-}
 
 test "a file that changes after the start isn't sent under its old revision" {
   with_server([("lore/a", "abc")], () => {

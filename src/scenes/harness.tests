@@ -1,0 +1,106 @@
+// What the tests in this folder share. They run the real main on a simulated network, disk and
+// clock, and it serves the folder `lore`.
+import crc
+import io
+import server/scenarios { close, write_bytes_until }
+import ../caller { revision_of }
+import ../main
+
+pub const arguments: List<Text> = ["--listen", "127.0.0.1:8090", "--lore", "lore"]
+
+// The queen and the war refer to each other, and both rest on the map.
+pub const world: List<(Str, [u8])> = [
+  ("lore/harbor", "requires: map"),
+  ("lore/map", "abc"),
+  ("lore/queen", "requires: war map"),
+  ("lore/war", "requires: queen"),
+]
+
+// ## Running the server
+
+// A running server, and what each of its articles held when it started.
+pub type Server { articles: Map<Text, List<u8>> }
+
+pub fn with_server(files: [(Str, [u8])], scene: fn(Server)) {
+  settings = arguments.map(word => word[..])
+  scenarios.run(main.main, settings: settings, files: files, () => scene(just_started()))
+}
+
+fn just_started() -> Server {
+  var articles = Map<Text, List<u8>>()
+  for entry in io.walk("lore", enter: _ => true) {
+    if entry.stat.kind is :file { articles[entry.name] = io.read(entry.path) }
+  }
+
+  Server { articles }
+}
+
+// ## Asking it
+
+// Sends these lines and `go`, and returns the reply's outline. Commas divide the lines. As a
+// revision, NOW stands for the server's, and OLD for one that no article has.
+//
+//     server.ask("want queen, have map NOW, part war NOW 4")
+//       == "queen[0], war[4], ready 2, finished queen, end"
+pub fn Server.ask(self, request: Str) -> Text {
+  lines = request.split_text(", ").map(line => match line.words().list() {
+    [_, name, "NOW", ..] => line.replace("NOW", revision_of(@contents_of(name)))
+    else => line.replace("OLD", "0000000000000000")
+  })
+
+  @outline(exchange("{lines.join("\n")}\ngo\n"))
+}
+
+// Sends just these bytes on a new connection, and returns all that comes before the server closes
+// it. It's for a `Caller`, and for tests that are about the bytes themselves.
+pub fn exchange(request: [u8], connection: Str = "caller") -> List<u8> {
+  reply = write_bytes_until(connection, request, 5s, _ => false)
+  expect reply.is_closed()
+  close(connection)
+  copy reply.bytes()
+}
+
+// Joins a reply's lines with commas, but shortens an `article` line and its pieces to the name and
+// the pieces' offsets, as in `atlas[0 65536]` or `blank[]`. It checks every byte that it leaves
+// out, so only one reply has each outline.
+pub fn Server.outline(self, reply: [u8]) -> Text {
+  var rest = reply, messages = List<Text>()
+  while not rest.is_empty() {
+    (bytes, after) = rest.cut('\n')
+    rest = after else panic("the reply ends partway through a line")
+    line = bytes.utf8() else panic("a line isn't text")
+    if line.words().list() is ["article", name, ..] {
+      contents = @contents_of(name)
+      expect line == "article {name} {revision_of(contents)} {contents.size}"
+
+      var offsets = List<Text>()
+      while rest.strip_prefix("piece {name} ") is some(piece) {
+        offset = piece.cut(' ').0.to_int() else panic("a piece has no offset")
+        rest = rest.strip_prefix(piece_at(offset, name, contents))
+          else panic("the piece of {name} at {offset} is wrong")
+        offsets.push("{offset}")
+      }
+
+      messages.push("{name}[{offsets.join(" ")}]")
+    } else {
+      messages.push(line)
+    }
+  }
+
+  messages.join(", ")
+}
+
+// The whole message for the piece that runs from this offset to the end of its block.
+fn piece_at(offset: Int, name: Str, contents: [u8]) -> List<u8> {
+  bytes = contents[offset..].first_items(65_536 - offset % 65_536)
+  concat(["piece {name} {offset} {bytes.size} {crc.crc32(0, bytes).hex(8)}\n", bytes, "\n"])
+}
+
+fn Server.contents_of(self, name: Str) -> [u8] {
+  @articles.get(name) else panic("the server has no {name}")
+}
+
+// A line for each number below `count`, to pass to `ask`.
+pub fn numbered_lines(count: Size, line: fn(Int) -> Text) -> Text {
+  List.filled_by(count, i => line(i)).join(", ")
+}
