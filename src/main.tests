@@ -125,284 +125,10 @@ test "one article is enough to start with, even an empty one" {
   })
 }
 
-// ## Folders
-
-const seven: List<(Str, [u8])> = [
-  ("lore/map", "abc"),
-  ("lore/p-old/e", "e"),
-  ("lore/p/a", "requires: map"),
-  ("lore/p/b", "requires: p/c"),
-  ("lore/p/c", "requires: p/b"),
-  ("lore/p/q/d", "d"),
-  ("lore/z", "requires: map\nz"),
-]
-
-// Spells out a whole reply, in which a bare name stands for an `article` line and its piece.
-fn reply_of(messages: Str) -> Text {
-  messages.split_text(", ")
-    .map(message => {
-      (_, contents) =
-        seven.first_where(file => file.0 == "lore/{message}") else return "{message}\n"
-      "article {message} {revision_of(contents)} {contents.size}\n"
-        + "piece {message} 0 {contents.size} {crc.crc32(0, contents).hex(8)}\n{contents.utf8_lossy()}\n"
-    })
-    .join("")
-}
-
 // Sends these lines and `go`, and returns the whole reply.
 fn reply_to(lines: Str) -> Text { ask("{lines.replace(", ", "\n")}\ngo\n") }
 
-test "a folder brings its articles at any depth, with their background, and is finished once" {
-  with_server(seven, () => {
-    expect reply_to("want p/")
-      == reply_of("map, ready 1, p/a, ready 1, p/b, p/c, ready 2, p/q/d, ready 1, finished p/, end")
-  })
-}
-
-test "a folder keeps its first place, and topics that overlap are each finished in their turn" {
-  with_server(seven, () => {
-    expect reply_to("want p/q/, want p, want x/, want /, want p/a, want p/q/") == reply_of(
-      "unknown p, unknown x/, p/q/d, ready 1, finished p/q/, map, ready 1, p-old/e, ready 1, "
-        + "p/a, ready 1, p/b, p/c, ready 2, z, ready 1, finished /, finished p/a, end"
-    )
-  })
-}
-
-test "folders that have the very same articles are still different topics" {
-  with_server([("lore/a/b/c", "")], () => {
-    expect download(["want a/b/", "want /", "want a/b/c", "want a/", "want /"])
-      == "a/b/c: ready 1; finished a/b/; finished /; finished a/b/c; finished a/; end;"
-  })
-}
-
-test "a folder with no articles is unknown, and counts towards the limit" {
-  with_server([("lore/map", "abc"), ("lore/drafts/.x", "")], () => {
-    expect download(["want drafts/", "want map/", "want //"])
-      == "unknown drafts/; unknown map/; unknown //; end;"
-
-    lines = List.filled_by(999, i => "want {i}") + ["want x/", "want x/", "want /"]
-    expect download(lines).ends_with("unknown x/; map: @0 ready 1; finished /; end;")
-    expect download(lines + ["want y/"]) == "error too-many-unknown;"
-  })
-}
-
-test "a folder isn't finished if one of its articles can't be sent" {
-  with_server(seven, () => {
-    remove_file("lore/p/q/d")
-    expect download(["want p/"]).ends_with("ready 2; p/q/d: error unreadable p/q/d;")
-  })
-}
-
-// ## Refreshes
-
 const stale = "0000000000000000"
-
-test "a refresh may be repeated, needs no topic, and is one word" {
-  with_server(seven, () => {
-    expect reply_to("refresh, refresh") == "end\n"
-    expect reply_to("refresh now") == "error bad-line\n"
-  })
-}
-
-test "a refresh brings what's shown up to date in the order of its names, with its background" {
-  with_server(seven, () => {
-    expect reply_to("refresh, have z {stale}, have p-old/e {stale}, have p/b f4289314f16c6de8")
-      == reply_of("p-old/e, ready 1, p/c, ready 1, map, ready 1, z, ready 1, end")
-  })
-}
-
-test "a refresh comes after the topics, and brings a part only if something needs it" {
-  with_server(seven, () => {
-    expect download([
-      "have p/a {stale}",
-      "part map ba7816bf8f01cfea 1",
-      "part z 79550890c766eaca 4",
-      "part p/b {stale} 4",
-      "refresh",
-      "want p/q/",
-    ]) == "p/q/d: @0 ready 1; finished p/q/; map: @1 ready 1; p/a: @0 ready 1; end;"
-  })
-}
-
-const with_removed =
-  "have war {stale}, have z {stale}, refresh, part duel {stale} 5, have war {stale}, want p/q/d"
-
-test "what's gone is named once, in order, and retired after all else is ready" {
-  with_server(seven, () => {
-    expect reply_to(with_removed) == reply_of(
-      "p/q/d, ready 1, finished p/q/d, map, ready 1, z, ready 1, gone duel, gone war, retire 2, end"
-    )
-    expect reply_to(with_removed.replace("refresh, ", ""))
-      == reply_of("p/q/d, ready 1, finished p/q/d, end")
-  })
-}
-
-test "a removed topic is unknown and then gone, and a refresh resumes a newer revision" {
-  with_server(seven, () => {
-    expect reply_to(
-      "want war, have war {stale}, have z {stale}, part z 79550890c766eaca 4, "
-        + "have map ba7816bf8f01cfea, part p/a 01c7af33c43dade8 3, refresh"
-    )
-      == "unknown war\narticle z 79550890c766eaca 15\n"
-        + "piece z 4 11 {crc.crc32(0, "ires: map\nz").hex(8)}\nires: map\nz\n"
-        + "ready 1\ngone war\nretire 1\nend\n"
-  })
-}
-
-test "only a name that's held can be gone, and a folder's name is no article's" {
-  with_server(seven, () => {
-    expect reply_to("want war, want x/, have p/ {stale}, part p {stale} 0, refresh")
-      == reply_of("unknown war, unknown x/, gone p, gone p/, retire 2, end")
-  })
-}
-
-test "nothing is retired by a refresh that can't send an article" {
-  with_server(seven, () => {
-    remove_file("lore/z")
-    expect reply_to(with_removed) == reply_of(
-      "p/q/d, ready 1, finished p/q/d, map, ready 1, article z 79550890c766eaca 15, error unreadable z"
-    )
-
-    send_sigterm()
-    start(arguments)
-    expect reply_to(with_removed)
-      == reply_of("p/q/d, ready 1, finished p/q/d, gone duel, gone war, gone z, retire 3, end")
-  })
-}
-
-// These names take up all the bytes that a refresh can retire.
-fn long_names() -> List<Text> { List.filled_by(2000, i => i.zero_pad(1000)) }
-
-fn have_lines(names: [Text]) -> List<Text> { names.map(name => "have {name} {stale}") }
-
-test "a refresh with too much to retire still brings what's shown up to date" {
-  with_server(seven, () => {
-    lines = have_lines(long_names() + ["x", "map"]) + ["want p/q/"]
-    expect download(lines + ["refresh"])
-      == "p/q/d: @0 ready 1; finished p/q/; map: @0 ready 1; error too-many-gone;"
-    expect download(lines) == "p/q/d: @0 ready 1; finished p/q/; end;"
-  })
-}
-
-test "a shutdown partway through what's gone retires nothing" {
-  with_server(seven, () => {
-    slow = stall("refresh\n{have_lines(long_names()).join("\n")}\ngo\n")
-    reply = read_through_shutdown(slow)
-    expect reply.starts_with("gone ") and reply.ends_with("\nerror stopping\n")
-    expect not reply.contains("retire")
-  })
-}
-
-// ## Dropping
-
-test "a drop with no refresh is refused, unless the request has another fault" {
-  with_server(seven, () => {
-    expect reply_to("want war, want map, drop x/") == "error no-refresh\n"
-    expect reply_to("drop map, have map {stale}") == "error no-refresh\n"
-    expect reply_to("drop map, part map ba7816bf8f01cfea 4") == "error oversized map\n"
-    expect reply_to("drop map, hello") == "error bad-line\n"
-  })
-}
-
-test "a drop has one name" {
-  with_server(seven, () => {
-    expect reply_to("drop, refresh") == "error bad-line\n"
-    expect reply_to("drop map z, refresh") == "error bad-line\n"
-  })
-}
-
-test "a drop that covers nothing that's listed brings nothing" {
-  with_server(seven, () => {
-    expect reply_to("drop p, drop x/, drop z, have p/q/d 18ac3e7343f01689, refresh") == "end\n"
-    expect download(List.filled_by(1001, i => "drop {i}") + ["want war", "refresh"])
-      == "unknown war; end;"
-  })
-}
-
-// The name of one of the seven articles, followed by its current revision.
-fn latest(name: Str) -> Text {
-  (_, contents) = seven.first_where(file => file.0 == "lore/{name}") else panic("no such article")
-  "{name} {revision_of(contents)}"
-}
-
-test "a dropped article is named, and then retired" {
-  with_server(seven, () => {
-    expect reply_to(
-      "have {latest("map")}, have {latest("z")}, have {latest("p/q/d")}, drop p/q/d, refresh"
-    ) == "dropped p/q/d\nretire 1\nend\n"
-  })
-}
-
-test "what's dropped isn't fetched, and is named once, in order, after what's gone" {
-  with_server(seven, () => {
-    expect reply_to(
-      "drop p/, refresh, have p/c {stale}, have {latest("p/b")}, part {latest("p/q/d")} 0, "
-        + "have p-old/e {stale}, have war {stale}, drop p/b, drop p/"
-    )
-      == reply_of(
-        "p-old/e, ready 1, gone war, dropped p/b, dropped p/c, dropped p/q/d, retire 4, end"
-      )
-  })
-}
-
-test "a name that no article has is gone, even if a drop covers it" {
-  with_server(seven, () => {
-    expect reply_to("drop /, have z {stale}, have map {stale}, have p/x {stale}, drop p/x, refresh")
-      == reply_of("gone p/x, dropped map, dropped z, retire 3, end")
-  })
-}
-
-test "an article that's wanted as well as dropped stays" {
-  with_server(seven, () => {
-    expect reply_to(
-      "want p/q/, drop p/, have p/q/d {stale}, have {latest("p/a")}, have {latest("map")}, refresh"
-    ) == reply_of("p/q/d, ready 1, finished p/q/, dropped p/a, retire 1, end")
-    expect reply_to("drop map, want map, have {latest("map")}, refresh") == "finished map\nend\n"
-  })
-}
-
-test "the background of what's still shown isn't dropped, and is refreshed in its usual place" {
-  with_server(seven, () => {
-    expect reply_to("have {latest("map")}, have {latest("z")}, drop map, refresh") == "end\n"
-    expect reply_to("have map {stale}, have p-old/e {stale}, have z {stale}, drop map, refresh")
-      == reply_of("map, ready 1, p-old/e, ready 1, z, ready 1, end")
-    expect reply_to("part {latest("map")} 3, have {latest("z")}, drop map, refresh")
-      == "article map ba7816bf8f01cfea 3\nready 1\nend\n"
-  })
-}
-
-test "a topic's background isn't dropped" {
-  with_server(seven, () => {
-    expect reply_to("want z, drop /, have {latest("map")}, have {latest("p/a")}, refresh")
-      == reply_of("z, ready 1, finished z, dropped p/a, retire 1, end")
-  })
-}
-
-test "part of a circle isn't dropped while the rest is shown" {
-  with_server(seven, () => {
-    expect reply_to("have {latest("p/b")}, have {latest("p/c")}, drop p/b, refresh") == "end\n"
-  })
-}
-
-test "an article that's only begun can be dropped at any revision, and keeps no background" {
-  with_server(seven, () => {
-    expect reply_to("part z {stale} 99, drop z, refresh") == "dropped z\nretire 1\nend\n"
-    expect reply_to("part {latest("z")} 15, have {latest("map")}, drop map, refresh")
-      == "dropped map\nretire 1\nend\n"
-  })
-}
-
-test "nothing is dropped by a refresh that can't send an article, or has too much that's gone" {
-  with_server(seven, () => {
-    lines = have_lines(["p/q/d", "map"]) + ["drop p/q/d", "refresh"]
-    expect download(lines + have_lines(long_names())).ends_with("dropped p/q/d; retire 2001; end;")
-    expect download(lines + have_lines(long_names() + ["x"]))
-      == "map: @0 ready 1; error too-many-gone;"
-
-    remove_file("lore/map")
-    expect download(lines) == "map: error unreadable map;"
-  })
-}
 
 // ## Lines that are nearly `requires:` lines
 

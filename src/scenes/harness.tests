@@ -2,11 +2,15 @@
 // clock, and it serves the folder `lore`.
 import crc
 import io
-import server/scenarios { close, write_bytes_until }
+import net
+import tasks
+import server/scenarios { close, send_sigterm, start, wait, write_bytes_until }
 import ../caller { revision_of }
 import ../main
 
 pub const arguments: List<Text> = ["--listen", "127.0.0.1:8090", "--lore", "lore"]
+
+// ## Two small encyclopedias
 
 // The queen and the war refer to each other, and both rest on the map.
 pub const world: List<(Str, [u8])> = [
@@ -14,6 +18,17 @@ pub const world: List<(Str, [u8])> = [
   ("lore/map", "abc"),
   ("lore/queen", "requires: war map"),
   ("lore/war", "requires: queen"),
+]
+
+// p/b and p/c refer to each other, p/a and z rest on the map, and p-old/ sorts just before p/.
+pub const nested: List<(Str, [u8])> = [
+  ("lore/map", "abc"),
+  ("lore/p-old/e", "e"),
+  ("lore/p/a", "requires: map"),
+  ("lore/p/b", "requires: p/c"),
+  ("lore/p/c", "requires: p/b"),
+  ("lore/p/q/d", "d"),
+  ("lore/z", "requires: map\nz"),
 ]
 
 // ## Running the server
@@ -24,6 +39,12 @@ pub type Server { articles: Map<Text, List<u8>> }
 pub fn with_server(files: [(Str, [u8])], scene: fn(Server)) {
   settings = arguments.map(word => word[..])
   scenarios.run(main.main, settings: settings, files: files, () => scene(just_started()))
+}
+
+// Stops the server if it's running, and starts it on what the folder has now.
+pub fn restart() -> Server {
+  start(arguments)
+  just_started()
 }
 
 fn just_started() -> Server {
@@ -103,4 +124,32 @@ fn Server.contents_of(self, name: Str) -> [u8] {
 // A line for each number below `count`, to pass to `ask`.
 pub fn numbered_lines(count: Size, line: fn(Int) -> Text) -> Text {
   List.filled_by(count, i => line(i)).join(", ")
+}
+
+// ## Slow callers
+
+// Sends these bytes, and waits while the reply backs up unread.
+pub fn stall(request: Str) -> net.Conn {
+  socket = net.connect("127.0.0.1", scenarios.port)
+  socket.add(request)
+  wait(1s)
+  socket
+}
+
+pub fn read_to_end(socket: net.Conn) -> List<u8> {
+  var reply = List<u8>()
+  while socket.next() is some(chunk) { reply.extend(chunk) }
+  reply
+}
+
+// Sends SIGTERM, and then reads the rest of a stalled reply.
+pub fn read_through_shutdown(slow: net.Conn) -> List<u8> {
+  (reply, _) = tasks.all(
+    () => {
+      _ = tasks.sleep(100ms)
+      read_to_end(slow)
+    },
+    () => send_sigterm(),
+  )
+  reply
 }
