@@ -1,8 +1,6 @@
 // These tests run the real main on a simulated network, disk and clock.
-import crc
 import file_details
 import io
-import net
 import tasks
 import server/scenarios {
   checkpoint, close, remove_file, run_command, send_sigterm, start, wait, write_bytes,
@@ -51,14 +49,6 @@ fn refusal_after(files: [(Str, [u8])], prepare: fn()) -> Text {
   log
 }
 
-// The queen and the war refer to each other, and both rest on the map.
-const world: List<(Str, [u8])> = [
-  ("lore/harbor", "requires: map"),
-  ("lore/map", "abc"),
-  ("lore/queen", "requires: war map"),
-  ("lore/war", "requires: queen"),
-]
-
 // Shortens a reply to its markers, and the name and offset of each piece.
 fn outline(reply: Str) -> Text {
   reply.lines()
@@ -72,26 +62,8 @@ fn outline(reply: Str) -> Text {
     .join(" ")
 }
 
-// Begins a line about the current revision of one of the world's articles.
-fn holding(command: Str, name: Str) -> Text {
-  (_, contents) = world.first_where(file => file.0 == "lore/{name}") else panic("no such article")
-  "{command} {name} {revision_of(contents)}"
-}
-
 // Outlines the reply to a request that has these lines.
 fn download(lines: [Text]) -> Text { outline(ask("{lines.join("\n")}\ngo\n")) }
-
-test "a file that changes after the start isn't sent under its old revision" {
-  with_server([("lore/a", "abc")], () => {
-    if each("abd", "ab", none) is some(contents) {
-      write_file("lore/a", contents)
-    } else {
-      remove_file("lore/a")
-    }
-
-    expect ask("want a\ngo\n") == "article a ba7816bf8f01cfea 3\nerror unreadable a\n"
-  })
-}
 
 test "the server names every loose end, and doesn't start" {
   log = refusal_to_start([("lore/a", "requires: b ghost"), ("lore/b", "requires: a myth")])
@@ -241,59 +213,6 @@ test "whatever the server logs about a file, it gives the whole name" {
   expect log_of(complaint, name).contains("{name}\"")
 }
 
-// ## The bytes of a large article
-
-// It isn't text, and a stretch that's taken from the wrong place has the wrong bytes.
-fn varied_bytes(size: Size) -> List<u8> { List.filled_by(size, i => u8(i % 251)) }
-
-test "a download that resumes at any place gets the rest of the same bytes" {
-  atlas = varied_bytes(140_000)
-  with_server([("lore/atlas", atlas)], () => {
-    for size in [0, 1, 60_000, 65_535, 65_536, 65_537, 131_072, 139_999, 140_000] {
-      var caller = Caller.new()
-      caller.keep_start("atlas", atlas, size)
-      caller.receive(ask_for_bytes(caller.request(["atlas"])), (_, _) => {})
-      expect caller.shows("atlas", atlas)
-    }
-  })
-}
-
-test "an edit to any block stops the download there, and nothing that needs it is ready" {
-  (at, pieces) = each(
-    (0, ""),
-    (65_535, ""),
-    (65_536, " @0"),
-    (131_071, " @0"),
-    (131_072, " @0 @65536"),
-    (139_999, " @0 @65536"),
-  )
-  var atlas = copy "x".repeat(140_000).bytes
-  with_server([("lore/atlas", copy atlas), ("lore/harbor", "requires: atlas")], () => {
-    atlas[at] = 'y'
-    write_file("lore/atlas", atlas)
-    expect download(["want harbor"]) == "atlas:{pieces} error unreadable atlas;"
-  })
-}
-
-test "an edit is noticed by a download that resumes partway through its block" {
-  atlas = "x".repeat(140_000)
-  with_server([("lore/atlas", atlas)], () => {
-    write_file("lore/atlas", "{atlas[..80_000]}y{atlas[80_001..]}")
-    expect download(["want atlas", "part atlas {revision_of(atlas)} 70000"])
-      == "atlas: error unreadable atlas;"
-  })
-}
-
-// Some binary formats end a file or a record in this way. Any two of them have the same CRC-32.
-fn with_own_checksum(record: Str) -> List<u8> { concat([record, crc.crc32(0, record).le_bytes()]) }
-
-test "an edit is noticed in a map that ends with its own CRC-32" {
-  with_server([("lore/map", with_own_checksum("the harbor is east"))], () => {
-    write_file("lore/map", with_own_checksum("the harbor is west"))
-    expect download(["want map"]) == "map: error unreadable map;"
-  })
-}
-
 // ## Bytes that are damaged in the caller's hands
 
 const timeline: [u8] = embed "../sample/timelines/third-age"
@@ -331,158 +250,6 @@ test "a damaged byte in README.md's example of resuming is found, and mended by 
       == "piece people/isolde 0 135 7da487a2"
     caller.receive(second, (_, _) => {})
     expect caller.shows("people/isolde", queen) and caller.shows("events/salt-war", war)
-  })
-}
-
-// ## Files that were still being copied at the start
-
-const half_copied: List<(Str, [u8])> = [("lore/a", "Isolde was\n"), ("lore/map", "abc")]
-const fully_copied = "Isolde was\na queen.\nrequires: map\n"
-
-test "an article that has grown since the start isn't ready until a restart" {
-  with_server(half_copied, () => {
-    write_file("lore/a", fully_copied)
-    expect download(["want map", "want a"])
-      == "map: @0 ready 1; finished map; a: error unreadable a;"
-
-    send_sigterm()
-    start(arguments)
-    reply = ask("want a\ngo\n")
-    expect outline(reply) == "map: @0 ready 1; a: @0 ready 1; finished a; end;"
-    expect reply.contains("piece a 0 34 ") and reply.contains(fully_copied)
-  })
-}
-
-test "an article that has grown is checked if it's held in full, but not if it's shown" {
-  with_server(half_copied, () => {
-    write_file("lore/a", fully_copied)
-    expect download(["want a", "part a e9e5babed2d4881a 11"]) == "a: error unreadable a;"
-    expect ask("want a\nhave a e9e5babed2d4881a\ngo\n") == "finished a\nend\n"
-  })
-}
-
-test "an empty article is only ready while its file is there, and empty" {
-  with_server([("lore/e", ""), ("lore/map", "abc")], () => {
-    expect ask("want e\ngo\n") == "article e e3b0c44298fc1c14 0\nready 1\nfinished e\nend\n"
-    if each(true, false) { write_file("lore/e", "x") } else { remove_file("lore/e") }
-    expect download(["want e"]) == "e: error unreadable e;"
-  })
-}
-
-test "an article that grows partway through its download isn't ready" {
-  atlas = "x".repeat(1 << 20)
-  with_server([("lore/atlas", atlas)], () => {
-    slow = stall("want atlas\ngo\n")
-    write_file("lore/atlas", "{atlas}y")
-
-    var reply = List<u8>()
-    while slow.next() is some(chunk) { reply.extend(chunk) }
-    expect reply.ends_with("x\nerror unreadable atlas\n")
-  })
-}
-
-// ## Several callers, slow ones, and shutting down
-
-test "callers who download at once each get their own reply" {
-  atlas = "x".repeat(200_000)
-  with_server([("lore/atlas", atlas)], () => {
-    requests =
-      List.filled_by(3, i => "want atlas\npart atlas {revision_of(atlas)} {i * 70_000}\ngo\n")
-    alone = requests.map(request => ask(request))
-    together = simulate(only: [], () => tasks.map_index(3, i => ask(requests[i], "caller-{i}")))
-    expect together == alone
-  })
-}
-
-// These three are short, so that they're tried in many more orders.
-test "callers who refresh at once are each told only what they hold that's gone" {
-  with_server(world, () => {
-    requests = ["a", "b"].map(name => "have {name} {stale}\nrefresh\ngo\n")
-    together = simulate(only: [], () => tasks.map_index(2, i => ask(requests[i], "caller-{i}")))
-    expect together == ["gone a\nretire 1\nend\n", "gone b\nretire 1\nend\n"]
-  })
-}
-
-test "callers who drop at once each lose only what they asked to" {
-  with_server(world, () => {
-    held = "{holding("have", "map")}\n{holding("have", "harbor")}\nrefresh\ngo\n"
-    requests = ["harbor", "map"].map(name => "drop {name}\n{held}")
-    together = simulate(only: [], () => tasks.map_index(2, i => ask(requests[i], "caller-{i}")))
-    expect together == ["dropped harbor\nretire 1\nend\n", "end\n"]
-  })
-}
-
-test "callers who ask at once don't share their topics or holdings" {
-  with_server(world, () => {
-    requests: List<Text> = ["want queen\ngo\n", "want harbor\n{holding("have", "map")}\ngo\n"]
-    alone = requests.map(request => ask(request))
-    together = simulate(only: [], () => tasks.map_index(2, i => ask(requests[i], "caller-{i}")))
-    expect together == alone
-  })
-}
-
-// Sends a request, and waits while the reply backs up unread.
-fn stall(request: Str) -> net.Conn {
-  socket = net.connect("127.0.0.1", 8090)
-  socket.add(request)
-  wait(1s)
-  socket
-}
-
-// Sends SIGTERM, and then reads the rest of a stalled reply.
-fn read_through_shutdown(slow: net.Conn) -> List<u8> {
-  var reply = List<u8>()
-  tasks.all(
-    () => {
-      _ = tasks.sleep(100ms)
-      while slow.next() is some(chunk) { reply.extend(chunk) }
-    },
-    () => send_sigterm(),
-  )
-  reply
-}
-
-test "a caller who stops reading doesn't hold up another" {
-  with_server([("lore/atlas", "x".repeat(1 << 20)), ("lore/map", "abc")], () => {
-    _slow = stall("want atlas\ngo\n")
-    expect download(["want map"]) == "map: @0 ready 1; finished map; end;"
-  })
-}
-
-test "a shutdown ends a download between messages, and it resumes after the restart" {
-  atlas = "x".repeat(1 << 20)
-  with_server([("lore/atlas", atlas)], () => {
-    slow = stall("want atlas\ngo\n")
-    since = checkpoint()
-    reply = read_through_shutdown(slow)
-    expect since.exit_codes() == [0]
-    expect reply.ends_with("x\nerror stopping\n")
-
-    var caller = Caller.new()
-    caller.receive(reply[..reply.size - "error stopping\n".size], (_, _) => {})
-    expect not caller.shows("atlas", atlas)
-
-    start(arguments)
-    caller.receive(ask(caller.request(["atlas"])), (_, _) => {})
-    expect caller.shows("atlas", atlas)
-  })
-}
-
-test "a request that's never completed gets nothing but a timeout" {
-  with_server(world, () => {
-    expect write_bytes_until("slow", "want map\n", 2m, _ => false).bytes() == "error timeout\n"
-  })
-}
-
-test "a caller who reads nothing for a minute is cut off, without being told that it's done" {
-  with_server([("lore/atlas", "x".repeat(1 << 20))], () => {
-    (pause, is_served) = each((50s, true), (70s, false))
-    slow = stall("want atlas\ngo\n")
-    wait(pause)
-
-    var reply = List<u8>()
-    while (slow.next() catch _ { none }) is some(chunk) { reply.extend(chunk) }
-    expect reply.contains("ready") == is_served and reply.contains("end\n") == is_served
   })
 }
 

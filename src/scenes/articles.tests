@@ -1,5 +1,6 @@
 // Asking for articles by name, and saying what's held of them.
 import server/scenarios
+import ../caller { Caller }
 import ../texts { in_utf16 }
 import ./harness { exchange, numbered_lines, with_server, world }
 
@@ -103,6 +104,19 @@ test "a large article resumes partway through a block, and an empty one has no p
   with_server([("lore/atlas", "x".repeat(150_000)), ("lore/blank", "")], server => {
     expect server.ask("want atlas, want blank, part atlas NOW 60000")
       == "atlas[60000 65536 131072], ready 1, finished atlas, blank[], ready 1, finished blank, end"
+  })
+}
+
+test "a download that resumes at any place gets the rest of the same bytes" {
+  // It isn't text, and a stretch that's taken from the wrong place has the wrong bytes.
+  atlas = List.filled_by(140_000, i => u8(i % 251))
+  with_server([("lore/atlas", atlas)], _ => {
+    for size in [0, 1, 60_000, 65_535, 65_536, 65_537, 131_072, 139_999, 140_000] {
+      var caller = Caller.new()
+      caller.keep_start("atlas", atlas, size)
+      caller.receive(exchange(caller.request(["atlas"])), (_, _) => {})
+      expect caller.shows("atlas", atlas)
+    }
   })
 }
 

@@ -58,22 +58,26 @@ fn just_started() -> Server {
 
 // ## Asking it
 
-// Sends these lines and `go`, and returns the reply's outline. Commas divide the lines. As a
-// revision, NOW stands for the server's, and OLD for one that no article has.
+// Makes a request, and outlines its reply. It's how most tests talk to the server:
 //
 //     server.ask("want queen, have map NOW, part war NOW 4")
 //       == "queen[0], war[4], ready 2, finished queen, end"
-pub fn Server.ask(self, request: Str) -> Text {
-  lines = request.split_text(", ").map(line => match line.words().list() {
+//
+// The next three functions are its stages, for a test that has to get between them.
+pub fn Server.ask(self, lines: Str) -> Text { @outline(exchange(@request(lines))) }
+
+// Spells out these lines, which commas divide, and adds `go`. As a revision, NOW stands for the
+// server's, and OLD for one that no article has.
+pub fn Server.request(self, lines: Str) -> Text {
+  spelled = lines.split_text(", ").map(line => match line.words().list() {
     [_, name, "NOW", ..] => line.replace("NOW", revision_of(@contents_of(name)))
     else => line.replace("OLD", "0000000000000000")
   })
 
-  @outline(exchange("{lines.join("\n")}\ngo\n"))
+  "{spelled.join("\n")}\ngo\n"
 }
 
-// Sends just these bytes on a new connection, and returns all that comes before the server closes
-// it. It's for a `Caller`, and for tests that are about the bytes themselves.
+// Sends these bytes on a new connection, and returns all that comes before the server closes it.
 pub fn exchange(request: [u8], connection: Str = "caller") -> List<u8> {
   reply = write_bytes_until(connection, request, 5s, _ => false)
   expect reply.is_closed()
@@ -127,6 +131,9 @@ pub fn numbered_lines(count: Size, line: fn(Int) -> Text) -> Text {
 }
 
 // ## Slow callers
+
+// It's far more than a connection holds, so a stalled download stops partway through it.
+pub fn large_atlas() -> Text { "x".repeat(1 << 20) }
 
 // Sends these bytes, and waits while the reply backs up unread.
 pub fn stall(request: Str) -> net.Conn {

@@ -8,9 +8,7 @@ with scenarios
 const with_removed = "have war OLD, have z OLD, refresh, part duel OLD 5, have war OLD, want p/q/d"
 
 // The names in these lines take up all the bytes that a refresh can retire.
-fn most_gone() -> Text {
-  numbered_lines(2000, i => "have {i.zero_pad(1000)} 0000000000000000")
-}
+fn most_gone() -> Text { numbered_lines(2000, i => "have {i.zero_pad(1000)} OLD") }
 
 // ## Refreshing
 
@@ -81,8 +79,8 @@ test "a refresh with too much to retire still brings what's shown up to date" {
 }
 
 test "a shutdown partway through what's gone retires nothing" {
-  with_server(nested, _ => {
-    slow = stall("refresh, {most_gone()}, go\n".replace(", ", "\n"))
+  with_server(nested, server => {
+    slow = stall(server.request("refresh, {most_gone()}"))
     reply = read_through_shutdown(slow)
     expect reply.starts_with("gone ") and reply.ends_with("\nerror stopping\n")
     expect not reply.contains("retire")
