@@ -6,8 +6,8 @@ import server/scenarios {
   checkpoint, close, remove_file, run_command, send_sigterm, start, wait, write_bytes,
   write_bytes_until, write_file,
 }
-import ./caller { Caller, revision_of }
-import ./edition { Edition, Wanted }
+import ./scenes/support/caller { Caller, revision_of }
+import ./scenes/support/edition { Edition, Wanted }
 import ./plain { Id, are_in_a_circle, article_count, background }
 import ./texts { Scrap, in_each_encoding, in_utf16, plain_near_miss_in, text_of }
 

@@ -1,8 +1,8 @@
 // Asking for articles by name, and saying what's held of them.
 import server/scenarios
-import ../caller { Caller }
+import ./support/caller { Caller }
 import ../texts { in_utf16 }
-import ./harness { exchange, numbered_lines, with_server, world }
+import ./support/harness { exchange, numbered_lines, with_server, world }
 
 with scenarios
 

@@ -1,7 +1,7 @@
 // Files that are edited or removed while the server runs, or were still being copied at its start.
 import crc
 import server/scenarios { remove_file, write_file }
-import ./harness { large_atlas, read_to_end, restart, stall, with_server }
+import ./support/harness { large_atlas, read_to_end, restart, stall, with_server }
 
 with scenarios
 

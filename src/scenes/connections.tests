@@ -1,8 +1,8 @@
 // Several callers at once, slow ones, and shutting down.
 import tasks
 import server/scenarios { checkpoint, wait, write_bytes_until }
-import ../caller { Caller, revision_of }
-import ./harness {
+import ./support/caller { Caller, revision_of }
+import ./support/harness {
   exchange, large_atlas, read_through_shutdown, restart, stall, with_server, world,
 }
 

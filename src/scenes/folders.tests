@@ -1,6 +1,6 @@
 // Asking for a whole folder.
 import server/scenarios { remove_file }
-import ./harness { nested, numbered_lines, with_server }
+import ./support/harness { nested, numbered_lines, with_server }
 
 with scenarios
 

@@ -1,6 +1,8 @@
 // Bringing a copy up to date, and dropping articles from it.
 import server/scenarios { remove_file }
-import ./harness { nested, numbered_lines, read_through_shutdown, restart, stall, with_server }
+import ./support/harness {
+  nested, numbered_lines, read_through_shutdown, restart, stall, with_server,
+}
 
 with scenarios
 

@@ -1,7 +1,7 @@
 // A small encyclopedia with folders, whose articles come and go, and slow, plain ways to ask what a
 // caller should have of it.
 import ./caller { Caller }
-import ./plain { Id, background }
+import ../../plain { Id, background }
 
 // Their order isn't that of their names, and some sort on either side of a folder's slash.
 pub const names: List<Text> = ["p/q/d", "z", "p/b", "p-old/e", "map", "p/q.txt", "p/a"]

@@ -5,8 +5,8 @@ import io
 import net
 import tasks
 import server/scenarios { close, send_sigterm, start, wait, write_bytes_until }
-import ../caller { revision_of }
-import ../main
+import ./caller { revision_of }
+import ../../main
 
 pub const arguments: List<Text> = ["--listen", "127.0.0.1:8090", "--lore", "lore"]
 
