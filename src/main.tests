@@ -7,7 +7,6 @@ import server/scenarios {
   write_bytes_until, write_file,
 }
 import ./scenes/support/caller { Caller, revision_of }
-import ./scenes/support/edition { Edition, Wanted }
 import ./plain { Id, are_in_a_circle, article_count, background }
 import ./texts { Scrap, in_each_encoding, in_utf16, plain_near_miss_in, text_of }
 
@@ -448,317 +447,5 @@ test "a download can be cut at any byte, and finished by the next" {
       download_until(edit caller, links, [0, 3], 1 << 20)
       expect caller.shown.size == 4
     }
-  })
-}
-
-// ## Generated encyclopedias with folders, whose articles come and go
-
-fn publish_edition(current: Edition) {
-  send_sigterm()
-  for name in edition.names {
-    // A file has to be there to be removed.
-    write_file("lore/{name}", current.contents(name) else "")
-    if not current.has(name) { remove_file("lore/{name}") }
-  }
-
-  start(arguments)
-}
-
-// Like `download_until`, but with any kind of topic, and perhaps a refresh that has drops.
-fn update_until(
-  edit caller: Caller,
-  current: Edition,
-  wanted: [Wanted],
-  is_refresh: Bool,
-  size: Size,
-  drops: [Text] = [],
-) {
-  topics = Set.of(wanted.map(topic => "{topic.text}")).keys()
-  known = topics.filter(topic => not current.articles_of(topic).is_empty())
-  unknown_lines = topics.filter(topic => not known.has(topic)).map(topic => "unknown {topic}\n")
-  var goals = known.flat_map(topic => current.articles_of(topic))
-  var markers = known.map(topic => "finished {topic}")
-  if is_refresh {
-    dropped = current.dropped(caller, topics, drops)
-    goals.extend(
-      caller.shown.keys().filter(name => current.has(name) and not dropped.has(name)).sorted()
-    )
-    gone = Set.of(caller.shown.keys() + caller.staged.keys())
-      .keys()
-      .filter(name => not current.has(name))
-    markers.extend(gone.sorted().map(name => "gone {name}"))
-    markers.extend(dropped.map(name => "dropped {name}"))
-    if gone.size + dropped.size > 0 { markers.push("retire {gone.size + dropped.size}") }
-  }
-
-  drop_lines = drops.map(name => "drop {name}\n").join("")
-  request = drop_lines + caller.request(wanted.map(topic => "{topic.text}"))
-  reply = ask(if is_refresh { "refresh\n{request}" } else { request })
-  expect reply.lines()
-      .filter(line => line.cut(' ').0 is "finished" | "gone" | "dropped" | "retire" | "end")
-      .join("; ")
-    == (markers + ["end"]).join("; ")
-
-  rest = reply.strip_prefix(unknown_lines.join("")) else panic("an unknown topic wasn't reported")
-  caller.receive(rest.bytes.first_items(size), (now, words) => {
-    check_background(now)
-    next_goal = goals.first_where(goal => not current.is_ready(now, goal))
-    match words {
-      ["article" | "piece", name, ..] =>
-        expect next_goal is some(goal) and current.background_of(goal).has(name)
-      ["finished", topic] =>
-        expect current.articles_of(topic).all(name => current.is_ready(now, name))
-      ["gone" | "dropped" | "retire" | "end", ..] => expect next_goal is none
-      else => {}
-    }
-
-    if words is ["end"] and is_refresh {
-      expect now.shown.all((name, _) => current.is_ready(now, name))
-      expect goals.all(name => current.is_ready(now, name))
-    }
-  })
-}
-
-type Turn =
-  | connect(topics: List<Wanted>, is_refresh: Bool, cut: Cut?)
-  | drop(topic: Wanted?, drops: List<Wanted>, cut: Cut?)
-  | link(Id, Id)
-  | remove(Id)
-
-test "the rules hold as articles come and go, through interrupted folders, refreshes and drops" (
-  first: [(Id, Id)],
-  first_cut: Cut,
-  turns: [Turn],
-) {
-  with_server([("lore/map", "")], () => {
-    var current = Edition.new(first), caller = Caller.new()
-    publish_edition(current)
-    update_until(edit caller, current, [:everything], false, first_cut)
-    for turn in turns {
-      match turn {
-        :connect(topics, is_refresh, cut) =>
-          update_until(edit caller, current, topics, is_refresh, cut else (1 << 20))
-        :drop(topic, drops, cut) => {
-          topics: List<Wanted> = if topic is some(wanted) { [wanted] } else { [] }
-          names = drops.map(drop => "{drop.text}")
-          update_until(edit caller, current, topics, true, cut else (1 << 20), names)
-        }
-        :link(from, to) => current.link(from, to)
-        :remove(id) => current.remove(id)
-      }
-
-      if turn is :link(_, _) | :remove(_) { publish_edition(current) }
-    }
-
-    // A routine update leaves an exact copy.
-    update_until(edit caller, current, [:everything], true, 1 << 20)
-    expect caller.shown.keys().sorted() == current.articles_of("/") and caller.staged.is_empty()
-  })
-}
-
-test "a refresh can be cut at any byte, and finished by the next" {
-  with_server([("lore/map", "")], () => {
-    // At first, p/a requires p/b, which requires map, which requires z. The last two are removed.
-    var current = Edition.new([(2, 4), (4, 1), (6, 2)]), before = Caller.new()
-    publish_edition(current)
-    update_until(edit before, current, [:inner_article], false, 1 << 20)
-    current.remove(4)
-    current.remove(1)
-    current.link(2, 0)
-    publish_edition(current)
-
-    for cut in 0..=ask("refresh\n{before.request([])}").size {
-      var caller = copy before
-      update_until(edit caller, current, [], true, cut)
-      update_until(edit caller, current, [], true, 1 << 20)
-      expect caller.shown.keys().sorted() == ["p/a", "p/b", "p/q/d"]
-    }
-  })
-}
-
-test "a drop goes by what's required now, and can be cut at any byte" {
-  with_server([("lore/map", "")], () => {
-    // At first, p/a requires map. Then it requires p/b instead, which requires p/q/d.
-    var before = Caller.new()
-    earlier = Edition.new([(6, 4)])
-    publish_edition(earlier)
-    update_until(edit before, earlier, [:everything], false, 1 << 20)
-    var current = Edition.new([(6, 2), (2, 0)])
-    current.remove(1)
-    publish_edition(current)
-
-    drops: List<Text> = ["map", "p/b", "p/q/", "p-old/"]
-    for cut in 0..=ask("refresh\ndrop {drops.join("\ndrop ")}\n{before.request([])}").size {
-      var caller = copy before
-      update_until(edit caller, current, [], true, cut, drops)
-      update_until(edit caller, current, [], true, 1 << 20, drops)
-      expect caller.shown.keys().sorted() == ["p/a", "p/b", "p/q.txt", "p/q/d"]
-    }
-  })
-}
-
-test "dropping any articles from any copy leaves the rest with their background" (
-  links: [(Id, Id)],
-  shown: [Wanted],
-  first_cut: Cut,
-  is_dropped: [Bool; article_count],
-) {
-  with_server([("lore/map", "")], () => {
-    current = Edition.new(links)
-    publish_edition(current)
-    var caller = Caller.new()
-    update_until(edit caller, current, shown, false, 1 << 20)
-    update_until(edit caller, current, [:everything], false, first_cut)
-
-    drops = edition.names.filter(name => edition.names.find(name) is some(id) and is_dropped[id])
-    kept = caller.shown.keys().filter(name => not drops.has(name))
-    update_until(edit caller, current, [], true, 1 << 20, drops)
-    expect Set.of(caller.shown.keys()) == Set.of(kept.flat_map(name => current.background_of(name)))
-  })
-}
-
-// ## When too much is gone
-
-// Follows README.md's steps for after `error too-many-gone`, with no interruption.
-fn recover(edit caller: Caller, topics: [Text], drops: [Text] = []) {
-  for request in caller.start_list(drops, 1900) { caller.add_to_list(ask(request)) }
-  reply = ask(caller.request_what_stays(topics))
-  caller.receive_what_stays(reply, (now, _) => check_background(now))
-  check_background(caller)
-}
-
-// How a caller holds the articles that have been removed.
-type Remains = chain | circle | parts
-
-test "a refresh can be finished, whichever limit is passed and however the names are held" {
-  (count, name_size) = each((50_001, 5), (2001, 1000))
-  remains = each(Remains.all)
-  var caller = Caller.new()
-  for i in 0..count {
-    previous = if i > 0 { i - 1 } else if remains is :circle { count - 1 } else { 0 }
-    contents = "requires: {previous.zero_pad(name_size)}"
-    if remains is :parts {
-      caller.keep_start(i.zero_pad(name_size), contents, 1)
-    } else {
-      caller.keep_shown(i.zero_pad(name_size), contents)
-    }
-  }
-
-  with_server([("lore/map", "abc")], () => {
-    caller.keep_shown("map", "abc")
-    expect ask("refresh\n{caller.request(["/"])}") == "finished /\nerror too-many-gone\n"
-
-    recover(edit caller, ["/"])
-    expect ask("refresh\n{caller.request(["/"])}") == "finished /\nend\n"
-    expect caller.shown.keys() == ["map"]
-  })
-}
-
-// What happens before one of the steps' requests, and where its reply is cut the first time.
-data Mishap { links: List<(Id, Id)>, removals: List<Id>, cut: Cut? }
-
-// Publishes an edition that has these changes.
-fn revise(edit current: Edition, links: [(Id, Id)], removals: [Id]) {
-  for (from, to) in links { current.link(from, to) }
-  for id in removals { current.remove(id) }
-  publish_edition(current)
-}
-
-test "the steps leave no loose end, wherever they're cut and whatever is published between them" (
-  first: [(Id, Id)],
-  first_cut: Cut?,
-  wanted: [Wanted],
-  drops: [Wanted],
-  in_step_1: [Mishap; 3],
-  in_step_2: [Mishap; 3],
-) {
-  with_server([("lore/map", "")], () => {
-    var current = Edition.new(first), caller = Caller.new()
-    publish_edition(current)
-    update_until(edit caller, current, [:everything], false, first_cut else (1 << 20))
-
-    for i, request in caller.start_list(drops.map(drop => "{drop.text}"), 3) {
-      Mishap { links, removals, cut } = in_step_1[i]
-      revise(edit current, links, removals)
-      reply = ask(request)
-      expect not reply.contains("article ")
-      if cut is some(size) { caller.add_to_list(reply.first_bytes(size)) }
-      caller.add_to_list(reply)
-    }
-
-    topics = wanted.map(topic => "{topic.text}")
-    for i, mishap in in_step_2 {
-      revise(edit current, mishap.links, mishap.removals)
-      reply = ask(caller.request_what_stays(topics))
-      size = if i == in_step_2.size - 1 { reply.size } else { mishap.cut else reply.size }
-      caller.receive_what_stays(reply.first_bytes(size), (now, _) => check_background(now))
-      check_background(caller)
-      if size >= reply.size { break }
-    }
-
-    expect caller.shown.all((name, _) => current.has(name) and current.is_ready(caller, name))
-    expect topics.all(topic => current.articles_of(topic).all(name => caller.shown.has(name)))
-  })
-}
-
-test "the steps leave the same articles on show as a refresh would" (
-  first: [(Id, Id)],
-  first_cut: Cut?,
-  links: [(Id, Id)],
-  removals: [Id],
-  wanted: [Wanted],
-  dropped: [Wanted],
-) {
-  with_server([("lore/map", "")], () => {
-    var current = Edition.new(first), caller = Caller.new()
-    publish_edition(current)
-    update_until(edit caller, current, [:everything], false, first_cut else (1 << 20))
-    revise(edit current, links, removals)
-
-    drops = dropped.map(drop => "{drop.text}")
-    var refreshed = copy caller
-    update_until(edit refreshed, current, wanted, true, 1 << 20, drops)
-    recover(edit caller, wanted.map(topic => "{topic.text}"), drops)
-    expect caller.shown == refreshed.shown
-  })
-}
-
-test "a listed article that's back and needed stays, and isn't fetched, wherever step 2 is cut" {
-  with_server([("lore/map", "")], () => {
-    // At first, p/a requires p/b. By step 1, map and z are gone.
-    var current = Edition.new([(6, 2)]), before = Caller.new()
-    publish_edition(current)
-    update_until(edit before, current, [:everything], false, 1 << 20)
-    revise(edit current, [], [4, 1])
-    for request in before.start_list([], 1900) { before.add_to_list(ask(request)) }
-
-    // By step 2, p/b is gone too, and p/a requires map, which is back.
-    revise(edit current, [(6, 4)], [2])
-    reply = ask(before.request_what_stays([]))
-    expect outline(reply).contains("map: ready 1; p/a: @0 ready 1;")
-
-    for cut in 0..reply.size {
-      var caller = copy before
-      caller.receive_what_stays(reply.first_bytes(cut), (now, _) => check_background(now))
-      expect caller.shown.size == before.shown.size
-
-      rest = ask(caller.request_what_stays([]))
-      caller.receive_what_stays(rest, (now, _) => check_background(now))
-      expect caller.shown.keys().sorted() == current.articles_of("/")
-    }
-  })
-}
-
-test "the steps start again if much more is removed after step 1" {
-  with_server([("lore/map", "abc")], () => {
-    // This list is from an edition that still had all of these.
-    var caller = Caller.new()
-    for i in 0..1001 { caller.keep_shown("{i}", "requires: map") }
-    caller.keep_shown("map", "abc")
-    _ = caller.start_list([], 1900)
-    expect ask(caller.request_what_stays([])) == "error too-many-unknown\n"
-
-    recover(edit caller, [])
-    expect caller.shown.keys() == ["map"]
   })
 }

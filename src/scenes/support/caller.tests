@@ -164,8 +164,8 @@ fn covers(drop: Str, name: Str) -> Bool {
 }
 
 // Takes in the reply to one of step 1's requests, which may be cut off anywhere.
-pub fn Caller.add_to_list(edit self, reply: Str) {
-  lines = reply.split('\n').list()
+pub fn Caller.add_to_list(edit self, reply: [u8]) {
+  lines = reply.split('\n').map(line => line.utf8_lossy())
   @leaving.extend(lines[..lines.size - 1].filter_map(line => "{try line.strip_prefix("gone ")}"))
 }
 

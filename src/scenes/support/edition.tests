@@ -3,9 +3,22 @@
 import ./caller { Caller }
 import ../../plain { Id, background }
 
-// Their order isn't that of their names, and some sort on either side of a folder's slash.
-pub const names: List<Text> = ["p/q/d", "z", "p/b", "p-old/e", "map", "p/q.txt", "p/a"]
+// Their order isn't that of their texts, and some sort on either side of a folder's slash.
+pub table Name | text: Str {
+  p_q_d        | "p/q/d"
+  z            | "z"
+  p_b          | "p/b"
+  p_old_e      | "p-old/e"
+  map          | "map"
+  p_q_txt      | "p/q.txt"
+  p_a          | "p/a"
+}
 
+pub const names: List<Text> = Name.all.map(name => "{name.text}")
+
+pub data Link { article: Name, requires: Name }
+
+// What a `want` or a `drop` line may name.
 pub table Wanted | text: Str {
   everything     | "/"
   outer_folder   | "p/"
@@ -17,21 +30,30 @@ pub table Wanted | text: Str {
   outer_article  | "z"
 }
 
-pub type Edition { links: List<(Id, Id)>, removed: Set<Int> = Set() }
+pub fn texts_of(wanted: [Wanted]) -> List<Text> { wanted.map(name => "{name.text}") }
 
-pub fn Edition.new(links: [(Id, Id)]) -> Edition { Edition { links } }
+// An article's id is its place in `names`.
+pub type Edition { links: List<(Id, Id)> = [], removed: Set<Int> = Set() }
+
+pub fn Edition.new(links: [Link]) -> Edition {
+  var edition = Edition {}
+  for link in links { edition.add(link) }
+  edition
+}
 
 // Either article is brought back if it had been removed.
-pub fn Edition.link(edit self, from: Id, to: Id) {
+pub fn Edition.add(edit self, link: Link) {
+  (from, to) = (Int(link.article), Int(link.requires))
   @links.push((from, to))
   @removed.retain(id => id != from and id != to)
 }
 
 // The articles that required it are rewritten, so that there are no loose ends. The last article
 // stays, since the server won't start without one.
-pub fn Edition.remove(edit self, id: Id) {
-  if @articles_of("/") == [names[id]] { return }
+pub fn Edition.remove(edit self, name: Name) {
+  if @articles_of("/") == [name.text] { return }
 
+  id = Int(name)
   @links.retain(link => link.0 != id and link.1 != id)
   @removed.add(id)
 }

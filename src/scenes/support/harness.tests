@@ -47,7 +47,8 @@ pub fn restart() -> Server {
   just_started()
 }
 
-fn just_started() -> Server {
+// The server, so long as no file has changed since it started.
+pub fn just_started() -> Server {
   var articles = Map<Text, List<u8>>()
   for entry in io.walk("lore", enter: _ => true) {
     if entry.stat.kind is :file { articles[entry.name] = io.read(entry.path) }
