@@ -6,8 +6,6 @@ import server/scenarios {
   checkpoint, close, remove_file, run_command, send_sigterm, start, wait, write_bytes,
   write_bytes_until, write_file,
 }
-import ./scenes/support/caller { Caller, revision_of }
-import ./plain { Id, are_in_a_circle, article_count, background }
 import ./texts { Scrap, in_each_encoding, in_utf16, plain_near_miss_in, text_of }
 
 with scenarios
@@ -210,242 +208,4 @@ test "whatever the server logs about a file, it gives the whole name" {
   last_letter = if complaint is :has_bad_name { " " } else { "z" }
   name = folders + "a".repeat(each(900, 1000, 1001, 1024) - folders.size - 1) + last_letter
   expect log_of(complaint, name).contains("{name}\"")
-}
-
-// ## Bytes that are damaged in the caller's hands
-
-const timeline: [u8] = embed "../sample/timelines/third-age"
-const war: [u8] = embed "../sample/events/salt-war"
-const queen: [u8] = embed "../sample/people/isolde"
-
-test "a damaged byte in README.md's example of resuming is found, and mended by asking again" {
-  sample: List<(Str, [u8])> = [
-    ("lore/timelines/third-age", timeline),
-    ("lore/events/salt-war", war),
-    ("lore/people/isolde", queen),
-  ]
-  with_server(sample, () => {
-    var caller = Caller.new()
-    caller.keep_shown("timelines/third-age", timeline)
-    caller.keep_start("events/salt-war", war, 116)
-    caller.keep_start("people/isolde", queen, 60)
-    caller.damage("people/isolde", 30)
-
-    first = ask(caller.request(["people/isolde"]))
-    expect outline(first).starts_with("events/salt-war: people/isolde: @60 ready 2;")
-    caller.receive(first, (_, _) => {})
-    expect caller.shown.keys() == ["timelines/third-age"]
-
-    request = caller.request(["people/isolde"])
-    expect request == """
-      want people/isolde
-      have timelines/third-age 06a5778e15f31313
-      part events/salt-war 8055da0a07dccf34 116
-      go
-
-      """
-    second = ask(request)
-    expect second.lines().filter(line => line.starts_with("piece ")).join("; ")
-      == "piece people/isolde 0 135 7da487a2"
-    caller.receive(second, (_, _) => {})
-    expect caller.shows("people/isolde", queen) and caller.shows("events/salt-war", war)
-  })
-}
-
-// ## Generated encyclopedias, whose articles are named by their numbers
-
-fn contents_of(links: [(Id, Id)], article: Int) -> Text {
-  required = links.filter(link => link.0 == article).map(link => "{link.1}")
-  first_line = if required.is_empty() { "Untitled" } else { "requires: {required.join(" ")}" }
-  "{first_line}\nThe tale of {article}."
-}
-
-fn publish(links: [(Id, Id)]) {
-  send_sigterm()
-  for article in 0..article_count { write_file("lore/{article}", contents_of(links, article)) }
-  start(arguments)
-}
-
-fn is_current(caller: Caller, links: [(Id, Id)], article: Int) -> Bool {
-  caller.shows("{article}", contents_of(links, article))
-}
-
-fn is_finished(caller: Caller, links: [(Id, Id)], topic: Int) -> Bool {
-  background(links, topic).all(article => is_current(caller, links, article))
-}
-
-// Whichever revision is visible, so is everything that it names.
-fn check_background(caller: Caller) {
-  for _, held in caller.shown {
-    (first_line, _) = held.bytes.utf8_lossy().cut('\n')
-    for name in first_line.words().list()[1..] { expect caller.shown.has(name) }
-  }
-}
-
-// Checks the rules of NOTES.md after a message.
-fn check_rules(caller: Caller, words: [Str], links: [(Id, Id)], topics: [Id]) {
-  check_background(caller)
-  match words {
-    ["article" | "piece", name, ..] => {
-      topic = topics.first_where(topic => not is_finished(caller, links, topic))
-        else panic("every topic is finished")
-      expect background(links, topic).has(try name.to_int())
-    }
-    ["finished", name] => expect is_finished(caller, links, try name.to_int())
-    ["end"] => expect topics.all(topic => is_finished(caller, links, topic))
-    else => {}
-  }
-}
-
-// Makes a request, and gives the caller only the first `size` bytes of the reply.
-fn download_until(edit caller: Caller, links: [(Id, Id)], topics: [Id], size: Size) {
-  reply = ask(caller.request(topics.map(topic => "{topic}")))
-  expect reply.ends_with("end\n")
-
-  var announced = List<Int>()
-  caller.receive(reply.bytes.first_items(size), (now, words) => {
-    check_rules(now, words, links, topics)
-    if words is ["article", name, ..] { announced.push(name.to_int() else panic("a bad name")) }
-    if words is ["ready", _] {
-      // Just one circle became ready, along with any of its members that were missing.
-      expect announced.all(other => are_in_a_circle(links, announced[0], other))
-      expect is_finished(now, links, announced[0])
-      announced.clear()
-    }
-  })
-}
-
-type Cut = Int where 0 <= it <= 700
-
-type Event = connect(topics: List<Id>, cut: Cut) | add_link(Id, Id) | remove_links(Id)
-
-test "the rules hold through interruptions and edits" (
-  first: [(Id, Id)],
-  events: [Event],
-  last: [Id],
-) {
-  with_server([("lore/0", "")], () => {
-    var links = copy first, caller = Caller.new()
-    publish(links)
-    for event in events {
-      match event {
-        :connect(topics, cut) => download_until(edit caller, links, topics, cut)
-        :add_link(from, to) => {
-          links.push((from, to))
-          publish(links)
-        }
-        :remove_links(from) => {
-          links.retain(link => link.0 != from)
-          publish(links)
-        }
-      }
-    }
-
-    download_until(edit caller, links, last, 1 << 20)
-    expect last.all(topic => is_finished(caller, links, topic))
-  })
-}
-
-type Holding = nothing | first_half | all_bytes | shown
-
-type Fate = same | longer | shorter | removed
-
-// What a caller holds of an article, and what happens to its file after the start.
-data History { holding: Holding, fate: Fate }
-
-// Returns whether that changed anything, since an empty file can't be made shorter.
-fn Fate.befall(self, path: Str, contents: Str) -> Bool {
-  match self {
-    :same => return false
-    :longer => write_file(path, "{contents}\n")
-    :shorter if contents.is_empty() => return false
-    :shorter => write_file(path, contents[..contents.size - 1])
-    :removed => remove_file(path)
-  }
-
-  true
-}
-
-test "a download stops at the first article it lacks whose file is gone or has another size" (
-  links: [(Id, Id)],
-  histories: [History; article_count],
-  topics: [Id],
-) {
-  // Every other article is empty, if it requires nothing.
-  contents = List.filled_by(article_count, article => {
-    is_empty = article % 2 == 0 and not links.any(link => link.0 == article)
-    if is_empty { "" } else { contents_of(links, article) }
-  })
-
-  var lines = topics.map(topic => "want {topic}")
-  for article, text in contents {
-    held = "{article} {revision_of(text)}"
-    match histories[article].holding {
-      :nothing => {}
-      :first_half => lines.push("part {held} {text.size / 2}")
-      :all_bytes => lines.push("part {held} {text.size}")
-      :shown => lines.push("have {held}")
-    }
-  }
-
-  lines.push("want 0")
-  paths = List.filled_by(article_count, article => "lore/{article}")
-  with_server(List.filled_by(article_count, i => (paths[i][..], contents[i].bytes)), () => {
-    // It's the reply from before the changes, up to where that announces a changed article.
-    var expected = download(lines)
-    for article, history in histories {
-      if history.fate.befall(paths[article], contents[article])
-          and expected.cut_text("{article}:") is (earlier, some(_)) {
-        expected = "{earlier}{article}: error unreadable {article};"
-      }
-    }
-
-    expect download(lines) == expected
-  })
-}
-
-// How much of an article a caller has kept, and which of those bytes is damaged.
-data Kept { size: u8, damaged_at: u8? }
-
-test "whichever kept bytes are damaged, a caller only shows whole articles, and gets them all" (
-  links: [(Id, Id)],
-  kept: [Kept; article_count],
-  topics: [Id],
-  cuts: [Cut],
-) {
-  var caller = Caller.new()
-  for article, held in kept {
-    contents = contents_of(links, article)
-    size = Int(held.size) % contents.size + 1
-    caller.keep_start("{article}", contents, size)
-    if held.damaged_at is some(at) { caller.damage("{article}", Int(at) % size) }
-  }
-
-  with_server([("lore/0", "")], () => {
-    publish(links)
-
-    // Each damaged article may cost one more request.
-    for size in cuts.map(cut => Int(cut)) + List.filled(article_count + 1, 1 << 20) {
-      reply = ask(caller.request(topics.map(topic => "{topic}")))
-      caller.receive(reply.first_bytes(size), (now, words) => {
-        check_rules(now, words, links, topics)
-        expect now.shown.all((name, _) => name.to_int() is some(id) and is_current(now, links, id))
-      })
-    }
-
-    expect topics.all(topic => is_finished(caller, links, topic))
-  })
-}
-
-test "a download can be cut at any byte, and finished by the next" {
-  links: List<(Id, Id)> = [(0, 1), (1, 0), (1, 2), (3, 2)]
-  with_server([("lore/0", "")], () => {
-    publish(links)
-    for cut in 0..=ask("want 0\nwant 3\ngo\n").size {
-      var caller = Caller.new()
-      download_until(edit caller, links, [0, 3], cut)
-      download_until(edit caller, links, [0, 3], 1 << 20)
-      expect caller.shown.size == 4
-    }
-  })
 }

@@ -2,7 +2,7 @@
 import server/scenarios
 import ./support/caller { Caller }
 import ../texts { in_utf16 }
-import ./support/harness { exchange, numbered_lines, with_server, world }
+import ./support/harness { exchange, numbered_lines, with_articles, with_server, world }
 
 with scenarios
 
@@ -33,9 +33,9 @@ test "background is ready first, a circle is ready together, and topics keep the
 
 test "an index that requires a thousand articles on one line comes after them all" {
   names = List.filled_by(1000, i => "people/{i}")
-  var files: List<(Text, Text)> = [("lore/index", "requires: {names.join(" ")}")]
-  for name in names { files.push(("lore/{name}", "")) }
-  with_server(files.map(file => (file.0[..], file.1.bytes)), server => {
+  var articles: List<(Text, List<u8>)> = [("index", "requires: {names.join(" ")}".into_bytes())]
+  for name in names { articles.push((name, [])) }
+  with_articles(articles, server => {
     people = names.map(name => "{name}[], ready 1").join(", ")
     expect server.ask("want index") == "{people}, index[0], ready 1, finished index, end"
   })

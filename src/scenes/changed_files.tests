@@ -1,7 +1,9 @@
 // Files that are edited or removed while the server runs, or were still being copied at its start.
 import crc
 import server/scenarios { remove_file, write_file }
-import ./support/harness { large_atlas, read_to_end, restart, stall, with_server }
+import ../plain { article_count }
+import ./support/edition { Edition, Link, Name }
+import ./support/harness { large_atlas, read_to_end, restart, stall, with_articles, with_server }
 
 with scenarios
 
@@ -89,5 +91,65 @@ test "an article that grows partway through its download isn't ready" {
     slow = stall("want atlas\ngo\n")
     write_file("lore/atlas", "{large_atlas()}y")
     expect read_to_end(slow).ends_with("x\nerror unreadable atlas\n")
+  })
+}
+
+// ## Any files, whatever is held of them
+
+type Holding = nothing | first_half | all_bytes | shown
+
+type Fate = same | longer | shorter | removed
+
+// What a caller holds of an article, and what happens to its file after the start.
+data History { holding: Holding, fate: Fate }
+
+// Returns whether that changed anything, since an empty file can't be made shorter.
+fn Fate.befall(self, path: Str, contents: [u8]) -> Bool {
+  match self {
+    :same => return false
+    :longer => write_file(path, concat([contents, "\n"]))
+    :shorter if contents.is_empty() => return false
+    :shorter => write_file(path, contents[..contents.size - 1])
+    :removed => remove_file(path)
+  }
+
+  true
+}
+
+test "a download stops at the first article it lacks whose file is gone or has another size" (
+  links: [Link],
+  histories: [History; article_count],
+  topics: [Name],
+) {
+  // Every other article is empty, if it requires nothing.
+  current = Edition.new(links)
+  articles = Name.all.map(name => {
+    is_empty = Int(name) % 2 == 0 and not links.any(link => link.article == name)
+    contents = current.contents(name.text) else panic("nothing was removed")
+    ("{name.text}", if is_empty { List<u8>() } else { contents.into_bytes() })
+  })
+
+  var lines = topics.map(topic => "want {topic.text}")
+  for id, (name, contents) in articles {
+    match histories[id].holding {
+      :nothing => {}
+      :first_half => lines.push("part {name} NOW {contents.size / 2}")
+      :all_bytes => lines.push("part {name} NOW {contents.size}")
+      :shown => lines.push("have {name} NOW")
+    }
+  }
+
+  lines.push("want {articles[0].0}")
+  with_articles(articles, server => {
+    // It's the reply from before the changes, up to where that announces a changed article.
+    var expected = server.ask(lines.join(", "))
+    for id, (name, contents) in articles {
+      if histories[id].fate.befall("lore/{name}", contents)
+          and expected.cut_text("{name}[") is (earlier, some(_)) {
+        expected = "{earlier}{name}[], error unreadable {name}"
+      }
+    }
+
+    expect server.ask(lines.join(", ")) == expected
   })
 }

@@ -20,13 +20,19 @@ fn check_every_cut(before: Caller, current: Edition, plan: Plan, shown_after: [T
 
 // Something that the caller or an editor does.
 type Turn =
+  | fetch(articles: List<Name>, cut: Cut)
   | connect(topics: List<Wanted>, is_refresh: Bool, cut: Cut?)
   | drop(topic: Wanted?, drops: List<Wanted>, cut: Cut?)
   | add(Link)
+  | unlink(Name)
   | remove(Name)
+
+// With no refreshes, a caller is left with many older revisions.
+type FetchOrEdit = Turn where it is :fetch(_, _) | :add(_) | :unlink(_)
 
 fn Turn.play(self, edit caller: Caller, edit current: Edition) {
   match self {
+    :fetch(articles, cut) => update(edit caller, current, Plan.of(articles), cut)
     :connect(topics, is_refresh, cut) =>
       update(edit caller, current, Plan { topics: texts_of(topics), is_refresh }, cut)
     :drop(topic, drops, cut) => {
@@ -35,11 +41,27 @@ fn Turn.play(self, edit caller: Caller, edit current: Edition) {
       update(edit caller, current, plan, cut)
     }
     :add(link) => revise(edit current, added: [link])
+    :unlink(name) => {
+      current.unlink(name)
+      publish(current)
+    }
     :remove(name) => revise(edit current, removed: [name])
   }
 }
 
 // ## Every byte of one reply
+
+test "a download can be cut at any byte, and finished by the next" {
+  links = [
+    Link { article: :p_a, requires: :p_b },
+    Link { article: :p_b, requires: :p_a },
+    Link { article: :p_b, requires: :map },
+    Link { article: :z, requires: :map },
+  ]
+  with_edition(links, (current, caller) => {
+    check_every_cut(caller, current, Plan { topics: ["p/a", "z"] }, ["map", "p/a", "p/b", "z"])
+  })
+}
 
 test "a refresh can be cut at any byte, and finished by the next" {
   links = [
@@ -66,6 +88,19 @@ test "a drop goes by what's required now, and can be cut at any byte" {
 }
 
 // ## Generated editions
+
+test "the rules hold through interruptions and edits" (
+  links: [Link],
+  turns: [FetchOrEdit],
+  last: [Name],
+) {
+  with_edition(links, (current, caller) => {
+    for turn in turns { turn.play(edit caller, edit current) }
+
+    update(edit caller, current, Plan.of(last))
+    expect last.all(name => current.is_ready(caller, name.text))
+  })
+}
 
 test "the rules hold as articles come and go, through interrupted folders, refreshes and drops" (
   links: [Link],

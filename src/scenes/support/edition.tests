@@ -1,7 +1,7 @@
 // A small encyclopedia with folders, whose articles come and go, and slow, plain ways to ask what a
 // caller should have of it.
 import ./caller { Caller }
-import ../../plain { Id, background }
+import ../../plain { Id, are_in_a_circle, background }
 
 // Their order isn't that of their texts, and some sort on either side of a folder's slash.
 pub table Name | text: Str {
@@ -48,6 +48,9 @@ pub fn Edition.add(edit self, link: Link) {
   @removed.retain(id => id != from and id != to)
 }
 
+// Rewrites an article so that it requires nothing.
+pub fn Edition.unlink(edit self, name: Name) { @links.retain(link => link.0 != Int(name)) }
+
 // The articles that required it are rewritten, so that there are no loose ends. The last article
 // stays, since the server won't start without one.
 pub fn Edition.remove(edit self, name: Name) {
@@ -58,12 +61,14 @@ pub fn Edition.remove(edit self, name: Name) {
   @removed.add(id)
 }
 
+// Some articles end with their first line, so that two of them can have the same revision.
 pub fn Edition.contents(self, name: Str) -> Text? {
   id = try names.find(name)
   if @removed.has(id) { return none }
 
   required = @links.filter(link => link.0 == id).map(link => names[link.1])
-  if required.is_empty() { "Untitled" } else { "requires: {required.join(" ")}" }
+  first_line = if required.is_empty() { "Untitled" } else { "requires: {required.join(" ")}" }
+  if id % 3 == 0 { first_line } else { "{first_line}\nThe tale of {name}." }
 }
 
 pub fn Edition.has(self, name: Str) -> Bool { @contents(name) is not none }
@@ -80,8 +85,15 @@ pub fn Edition.articles_of(self, topic: Str) -> List<Text> {
 
 // The article itself, and all that it requires.
 pub fn Edition.background_of(self, name: Str) -> List<Text> {
-  background(@links, names.find(name) else panic("a bad name")).map(id => names[id])
+  background(@links, id_of(name)).map(id => names[id])
 }
+
+// Whether this is one article, or several that are all on one circle of references.
+pub fn Edition.is_one_circle(self, group: [Text]) -> Bool {
+  group.all(name => are_in_a_circle(@links, id_of(group[0]), id_of(name)))
+}
+
+fn id_of(name: Str) -> Int { names.find(name) else panic("a bad name") }
 
 // The articles that a refresh takes out of the caller's copy, in byte order.
 pub fn Edition.dropped(self, caller: Caller, topics: [Text], drops: [Text]) -> List<Text> {

@@ -36,9 +36,26 @@ pub const nested: List<(Str, [u8])> = [
 // A running server, and what each of its articles held when it started.
 pub type Server { articles: Map<Text, List<u8>> }
 
+pub fn Server.contents_of(self, name: Str) -> [u8] {
+  @articles.get(name) else panic("the server has no {name}")
+}
+
 pub fn with_server(files: [(Str, [u8])], scene: fn(Server)) {
   settings = arguments.map(word => word[..])
   scenarios.run(main.main, settings: settings, files: files, () => scene(just_started()))
+}
+
+// Serves these articles, each a name and its contents.
+pub fn with_articles(articles: [(Text, List<u8>)], scene: fn(Server)) {
+  paths = articles.map(article => "lore/{article.0}")
+  with_server(List.filled_by(articles.size, i => (paths[i][..], articles[i].1[..])), scene)
+}
+
+const sample = embed "../../../sample/"
+
+// Serves sample/, as README.md's examples do.
+pub fn with_sample(scene: fn(Server)) {
+  with_articles(sample.map(((name, contents)) => ("{name}", copy contents)), scene)
 }
 
 // Stops the server if it's running, and starts it on what the folder has now.
@@ -120,10 +137,6 @@ pub fn Server.outline(self, reply: [u8]) -> Text {
 fn piece_at(offset: Int, name: Str, contents: [u8]) -> List<u8> {
   bytes = contents[offset..].first_items(65_536 - offset % 65_536)
   concat(["piece {name} {offset} {bytes.size} {crc.crc32(0, bytes).hex(8)}\n", bytes, "\n"])
-}
-
-fn Server.contents_of(self, name: Str) -> [u8] {
-  @articles.get(name) else panic("the server has no {name}")
 }
 
 // A line for each number below `count`, to pass to `ask`.

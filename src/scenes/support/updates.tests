@@ -42,13 +42,16 @@ pub data Plan { topics: List<Text> = [], is_refresh: Bool = false, drops: List<T
 
 pub const everything = Plan { topics: ["/"] }
 
-// How many bytes of a reply arrive before the connection is lost.
-pub type Cut = Int where 0 <= it <= 700
+// Asks for just these articles.
+pub fn Plan.of(articles: [Name]) -> Plan { Plan { topics: articles.map(name => "{name.text}") } }
 
 pub fn Plan.request(self, caller: Caller) -> Text {
   refresh_line = if @is_refresh { "refresh\n" } else { "" }
   "{refresh_line}{@drops.map(name => "drop {name}\n").join("")}{caller.request(@topics)}"
 }
+
+// How many bytes of a reply arrive before the connection is lost.
+pub type Cut = Int where 0 <= it <= 800
 
 // Makes a request, and gives the caller its reply, up to any cut.
 pub fn update(edit caller: Caller, current: Edition, plan: Plan, cut: Size? = none) {
@@ -66,14 +69,18 @@ pub fn update(edit caller: Caller, current: Edition, plan: Plan, cut: Size? = no
   }
 
   reply = exchange(plan.request(caller))
-  expect markers_in(reply) == markers + ["end"]
+  expect markers_in(reply) == markers + ["end"] and reply.ends_with("end\n")
 
   rest = reply.strip_prefix(unknown_lines.join("")) else panic("an unknown topic wasn't reported")
+  var announced = List<Text>()
   caller.receive(rest.first_items(cut else rest.size), (now, words) => {
     check_background(now)
     check_order(now, words, current, goals)
-    if words is ["end"] and plan.is_refresh {
-      expect now.shown.all((name, _) => current.is_ready(now, name))
+    match words {
+      ["article", name, ..] => announced.push(name)
+      ["ready", _] => check_group(now, current, replace(edit announced, []))
+      ["end"] if plan.is_refresh => expect now.shown.all((name, _) => current.is_ready(now, name))
+      else => {}
     }
   })
 }
@@ -112,4 +119,10 @@ fn check_order(caller: Caller, words: [Str], current: Edition, goals: [Text]) {
     ["gone" | "dropped" | "retire" | "end", ..] => expect next_goal is none
     else => {}
   }
+}
+
+// A `ready` covers just one circle, which is then up to date, as is all of its background.
+fn check_group(caller: Caller, current: Edition, group: [Text]) {
+  expect not group.is_empty() and current.is_one_circle(group)
+  expect group.all(name => current.is_ready(caller, name))
 }
