@@ -1,32 +1,12 @@
-// These tests run the real main on a simulated network, disk and clock.
+// Starting the server, and what it logs when it won't start. The tests of what it then sends to
+// callers are in scenes/.
 import file_details
 import io
-import tasks
-import server/scenarios {
-  checkpoint, close, remove_file, run_command, send_sigterm, start, wait, write_bytes,
-  write_bytes_until, write_file,
-}
-import ./texts { Scrap, in_each_encoding, in_utf16, plain_near_miss_in, text_of }
+import server/scenarios { checkpoint, remove_file, run_command }
+import ./scenes/support/harness { arguments, with_server }
+import ./texts { Scrap, in_each_encoding, plain_near_miss_in, text_of }
 
 with scenarios
-
-const arguments: List<Text> = ["--listen", "127.0.0.1:8090", "--lore", "lore"]
-
-fn with_server(files: [(Str, [u8])], scenario: fn()) {
-  scenarios.run(main, settings: arguments.map(word => word[..]), files: files, scenario)
-}
-
-// Sends a request on a new connection, and returns all that arrives before the server closes it.
-fn ask_for_bytes(request: [u8], connection: Str = "caller") -> List<u8> {
-  reply = write_bytes_until(connection, request, 5s, _ => false)
-  expect reply.is_closed()
-  close(connection)
-  copy reply.bytes()
-}
-
-fn ask(request: [u8], connection: Str = "caller") -> Text {
-  ask_for_bytes(request, connection).utf8_lossy()
-}
 
 // Returns what the server logs as it refuses to start.
 fn refusal_to_start(files: [(Str, [u8])]) -> Text {
@@ -46,21 +26,7 @@ fn refusal_after(files: [(Str, [u8])], prepare: fn()) -> Text {
   log
 }
 
-// Shortens a reply to its markers, and the name and offset of each piece.
-fn outline(reply: Str) -> Text {
-  reply.lines()
-    .filter_map(line => match line.words().list() {
-      ["article", name, ..] => "{name}:"
-      ["piece", _, offset, ..] => "@{offset}"
-      ["ready" | "finished" | "unknown" | "gone" | "dropped" | "retire" | "end" | "error", ..] =>
-        "{line};"
-      else => none
-    })
-    .join(" ")
-}
-
-// Outlines the reply to a request that has these lines.
-fn download(lines: [Text]) -> Text { outline(ask("{lines.join("\n")}\ngo\n")) }
+// ## What a folder needs
 
 test "the server names every loose end, and doesn't start" {
   log = refusal_to_start([("lore/a", "requires: b ghost"), ("lore/b", "requires: a myth")])
@@ -88,16 +54,11 @@ test "the server doesn't start on a folder that has no articles" {
 }
 
 test "one article is enough to start with, even an empty one" {
-  with_server([("lore/e", "")], () => {
-    expect reply_to("want /, have map {stale}, refresh")
-      == "article e e3b0c44298fc1c14 0\nready 1\nfinished /\ngone map\nretire 1\nend\n"
+  with_server([("lore/e", "")], server => {
+    expect server.ask("want /, have map OLD, refresh")
+      == "e[], ready 1, finished /, gone map, retire 1, end"
   })
 }
-
-// Sends these lines and `go`, and returns the whole reply.
-fn reply_to(lines: Str) -> Text { ask("{lines.replace(", ", "\n")}\ngo\n") }
-
-const stale = "0000000000000000"
 
 // ## Lines that are nearly `requires:` lines
 
@@ -144,9 +105,12 @@ test "a near miss is reported under the file's whole name, however long" {
 
 test "prose, and a near miss in a hidden file, don't keep the server from starting" {
   prose = "The rite requires: salt\nRequires patience: much\nrequires salt\nÉ requires: map\n"
-  with_server([("lore/a", prose), ("lore/.draft", "- requires: map"), ("lore/map", "abc")], () => {
-    expect download(["want a"]) == "a: @0 ready 1; finished a; end;"
-  })
+  with_server(
+    [("lore/a", prose), ("lore/.draft", "- requires: map"), ("lore/map", "abc")],
+    server => {
+      expect server.ask("want a") == "a[0], ready 1, finished a, end"
+    },
+  )
 }
 
 test "the near miss that stops the start is the one that a plain reading finds" (scraps: [Scrap]) {
@@ -190,10 +154,10 @@ fn log_of(complaint: Complaint, name: Str) -> Text {
     :is_denied => refusal_after([(path, "")], () => file_details.chmod(file, 0))
     :is_removed_later => {
       var log = ""
-      with_server([(path, "")], () => {
+      with_server([(path, "")], server => {
         since = checkpoint()
         remove_file(path)
-        expect ask("want {name}\ngo\n").ends_with("error unreadable {name}\n")
+        expect server.ask("want {name}") == "{name}[], error unreadable {name}"
         log = since.log_lines().filter(line => line.contains("can't send")).join("\n")
       })
 
