@@ -26,6 +26,26 @@ fn refusal_after(files: [(Str, [u8])], prepare: fn()) -> Text {
   log
 }
 
+// ## Options
+
+test "a missing or bad option is named, and the exit code is 2" {
+  (options, at_fault) =
+    each(("--listen 127.0.0.1:8090", "--lore"), ("--listen nope --lore lore", "--listen"))
+  scenarios.run(main, autostart: false, files: [("lore/map", "abc")], () => {
+    result = run_command(options)
+    expect result.exit_code == 2 and not result.stdout.contains("listening")
+    expect result.stderr.contains(at_fault)
+  })
+}
+
+test "the server exits with 1 if another program is listening on its port" {
+  scenarios.run(main, autostart: false, files: [("lore/map", "abc")], () => {
+    :ok(_other) = Net.listen("127.0.0.1", scenarios.port) else panic("the port isn't free")
+    result = run_command(arguments.join(" "))
+    expect result.exit_code == 1 and not result.stdout.contains("listening")
+  })
+}
+
 // ## What a folder needs
 
 test "the server names every loose end, and doesn't start" {
@@ -96,6 +116,18 @@ test "one run reports the first near miss of each file, and the loose ends" {
   expect log.contains(near_miss_report("a", 3)) and log.contains(near_miss_report("b", 2))
   expect log.contains(`"c" requires nowhere, which doesn't exist`)
   expect log.count("is nearly") == 2 and log.count("doesn't exist") == 1
+}
+
+test "a quote in a name is escaped in the report of a loose end, but not in that of a near miss" {
+  page = "requires: ghost map,\n- requires: map"
+  expect refusal_to_start([("lore/map", "abc"), (`lore/a"b`, page)]).lines() == [
+    `"a\x22b" requires ghost, which doesn't exist`,
+    `"a\x22b" requires "map,", which doesn't exist`,
+    `"a"b" line 2 is nearly a requires: line`,
+    `To list background, write "requires: NAME NAME" on a line of its own, with nothing but an indent`,
+    `before it, and all of its names on that line. If the line is prose, reword it.`,
+    `error: the encyclopedia has near misses`,
+  ]
 }
 
 test "a near miss is reported under the file's whole name, however long" {

@@ -20,6 +20,14 @@ test "an article is sent with its revision and a checksum" {
   })
 }
 
+test "any spaces and tabs may divide a line's words, and a revision may be in capitals" {
+  with_server([("lore/map", "abc"), ("lore/z", "requires: map\nz")], server => {
+    reply = exchange("  want\tz \nhave map BA7816BF8F01CFEA\ngo\n")
+    expect reply.starts_with("article z 79550890c766eaca 15\n")
+    expect server.outline(reply) == "z[0], ready 1, finished z, end"
+  })
+}
+
 // ## Background
 
 test "background is ready first, a circle is ready together, and topics keep their order" {
@@ -61,6 +69,15 @@ test "a name that takes a surrogate pair is whole throughout a large UTF-16 arti
   with_server([("lore/a", article), ("lore/🗺", "x"), ("lore/map", "abc")], server => {
     offsets = List.filled_by(article.size.ceil_div(65_536), i => "{i * 65_536}").join(" ")
     expect server.ask("want a") == "🗺[0], ready 1, a[{offsets}], ready 1, finished a, end"
+  })
+}
+
+// README.md gives both of these as limits.
+test "a requirement after a tag isn't seen, and an editor's leftover is published" {
+  svg = "<svg><!-- requires: map --></svg>"
+  with_server([("lore/a", svg), ("lore/a~", "a draft"), ("lore/map", "abc")], server => {
+    expect server.ask("want a") == "a[0], ready 1, finished a, end"
+    expect server.ask("want /") == "a[0], ready 1, a~[0], ready 1, map[0], ready 1, finished /, end"
   })
 }
 

@@ -1,16 +1,50 @@
-// Several callers at once, slow ones, and shutting down.
+// Where a request ends, several callers at once, slow ones, and shutting down.
+import net
 import tasks
 import server/scenarios { checkpoint, wait, write_bytes_until }
-import ./support/caller { Caller, revision_of }
+import ./support/caller { Caller }
 import ./support/harness {
-  exchange, large_atlas, read_through_shutdown, restart, stall, with_server, world,
+  exchange, large_atlas, read_through_shutdown, read_to_end, restart, stall, with_server, world,
 }
 
 with scenarios
 
+const map_and_z: List<(Str, [u8])> = [("lore/map", "abc"), ("lore/z", "requires: map\nz")]
+
+// Sends these bytes, closes just the sending side, and returns all that comes back.
+fn exchange_half_closed(request: Str) -> List<u8> {
+  socket = net.connect("127.0.0.1", scenarios.port)
+  socket.add(request)
+  Net.shutdown(socket)
+  read_to_end(socket)
+}
+
 // Sends each request from a task of its own, in many different orders.
 fn exchange_at_once(requests: [Text]) -> List<List<u8>> {
   simulate(only: [], () => tasks.map_index(requests.size, i => exchange(requests[i], "caller-{i}")))
+}
+
+// ## Where a request ends
+
+test "a connection carries one request, and whatever follows its go is ignored" {
+  with_server(map_and_z, server => {
+    reply = exchange("want map\ngo\nwant z\ngo\n")
+    expect reply.starts_with("article map ba7816bf8f01cfea 3\n")
+    expect server.outline(reply) == "map[0], ready 1, finished map, end"
+  })
+}
+
+test "a caller that closes its sending side after go gets its whole reply" {
+  with_server(map_and_z, server => {
+    reply = exchange_half_closed("want map\ngo\n")
+    expect server.outline(reply) == "map[0], ready 1, finished map, end"
+  })
+}
+
+test "a caller that closes its sending side before the end of its go line gets nothing" {
+  with_server(map_and_z, _ => {
+    expect exchange_half_closed(each("want map", "want map\n", "want map\ngo")).is_empty()
+  })
 }
 
 // ## Several callers
