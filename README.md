@@ -238,4 +238,4 @@ The graph library finds the groups. That they can be put in order, with backgrou
 - Writing out the `article`, `piece` and `unknown` messages: that they carry the right name, revision, numbers, bytes and CRC.
 - Sending the queued messages, which reason an `error` gives, timeouts, shutting down and memory.
 
-The tests include a caller that checks the rules after every message, on generated encyclopedias whose articles are edited, added and removed between interrupted downloads, refreshes and drops. test/run.stet runs the built server with 20,000 articles and eight callers that check every byte and keep hanging up. test/largest_request.stet sends it a request that wants, holds, drops and refreshes 100,000 articles, and test/refresh.stet sends refreshes at and past the limits on what's gone, a million `drop` lines, and a drop of 100,000 articles. test/rename.stet follows the steps after 60,000 articles are moved, and test/rush.stet sends 2,000 callers at once at a server that may open 1,024 files.
+The tests include a caller that checks the rules after every message, on generated encyclopedias whose articles are edited, added and removed between interrupted downloads, refreshes and drops. test/interrupted_downloads.stet runs the built server with 20,000 articles and eight callers that check every byte and keep hanging up. test/largest_request.stet sends it a request that wants, holds, drops and refreshes 100,000 articles, and test/refresh_limits.stet sends refreshes at and past the limits on what's gone, a million `drop` lines, and a drop of 100,000 articles. test/renamed_folder.stet follows the steps after 60,000 articles are moved, and test/rush.stet sends 2,000 callers at once at a server that may open 1,024 files.

@@ -3,8 +3,8 @@
 import exec
 import io
 import net
-import settings
 import tasks
+import ./support/built { Server, read_reply, with_server, write_article }
 
 const max_open_files = 1024
 const download_count = 20
@@ -14,21 +14,9 @@ const big_size = 20_000_000
 const m_line = "article m ba7816bf8f01cfea 3\n"
 const m_reply = "{m_line}piece m 0 3 352441c2\nabc\nready 1\nfinished m\nend\n"
 
-fn ask(port: net.Port, line: Str) -> net.Conn {
-  socket = net.connect("127.0.0.1", port)
-  socket.add("{line}\ngo\n")
-  socket
-}
-
-fn read_reply(socket: net.Conn) -> Text {
-  var reply = List<u8>()
-  while socket.next() is some(chunk) { reply.extend(chunk) }
-  reply.utf8_lossy()
-}
-
 // Reads 64 KB every 20 ms.
-fn download_slowly(port: net.Port) {
-  socket = ask(port, "want big")
+fn download_slowly(server: Server) {
+  socket = server.send("want big\n")
   var ending = List<u8>()
   while socket.next() is some(chunk) {
     ending = copy (ending + chunk).last_items(30)
@@ -41,10 +29,10 @@ fn download_slowly(port: net.Port) {
 }
 
 // No newcomer hangs up until they have all had their replies.
-fn rush(port: net.Port, line: Str, expected: Str) {
+fn rush(server: Server, line: Str, expected: Str) {
   _ = tasks.sleep(500ms)
   var sockets = List<net.Conn>()
-  for _ in 0..newcomer_count { sockets.push(ask(port, line)) }
+  for _ in 0..newcomer_count { sockets.push(server.send(line)) }
   for socket in sockets {
     reply = read_reply(socket)
     if reply != expected and reply.trim_prefix(m_line) != "error busy\n" {
@@ -53,36 +41,27 @@ fn rush(port: net.Port, line: Str, expected: Str) {
   }
 }
 
-fn check_rush(port: net.Port, line: Str, expected: Str) {
+fn check_rush(server: Server, line: Str, expected: Str) {
   _ = tasks.all(
-    () => tasks.map_index(download_count, _ => download_slowly(port)),
-    () => rush(port, line, expected),
+    () => tasks.map_index(download_count, _ => download_slowly(server)),
+    () => rush(server, line, expected),
   )
 }
 
 fn main() {
-  program = Env.get("PROGRAM") else panic("PROGRAM isn't set")
-  port = settings.port("PORT") else panic("PORT isn't set")
-  io.make_folders("lore")
-  io.save("lore/big", "x".repeat(big_size), durable: false)
-  io.save("lore/m", "abc", durable: false)
+  write_article("lore", "big", "x".repeat(big_size))
+  write_article("lore", "m", "abc")
 
-  command = exec.any_program(program, ["--listen", "127.0.0.1:{port}", "--lore", "lore"])
   start = exec.Start {
-    output: :pipe,
-    error: :inherit,
     limits: [exec.ResourceLimit { resource: :files, soft: max_open_files, hard: max_open_files }],
     settings: [exec.EnvVar { name: "STET_CORES", value: "8" }],
   }
 
-  :started(server) = exec.start(command, start) else panic("the server didn't start")
-  if Exec.stream(server, :output)?.next() is none { panic("the server didn't start") }
+  with_server("lore", start, server => {
+    check_rush(server, "want m\n", m_reply)
+    check_rush(server, "nonsense\n", "error bad-line\n")
 
-  check_rush(port, "want m", m_reply)
-  check_rush(port, "nonsense", "error bad-line\n")
-
-  io.remove("lore/m")
-  reply = read_reply(ask(port, "want m"))
-  if reply != "{m_line}error unreadable m\n" { panic("a deleted file brought {reply}") }
-  if exec.stop(server, :term, 10s) is not :exited(0) { panic("the server didn't stop cleanly") }
+    io.remove("lore/m")
+    server.check_reply("want m\n", "{m_line}error unreadable m\n")
+  })
 }

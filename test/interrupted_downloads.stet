@@ -2,12 +2,9 @@
 // are one circle, the rest are a chain that rests on the circle, and all of them need a large
 // atlas.
 import crc
-import exec
-import io
-import net
-import settings
 import tasks
 import server/listener
+import ./support/built { Server, with_server, write_article }
 
 const article_count = 20_000
 const circle_size = article_count / 2
@@ -30,12 +27,11 @@ fn prose_of(article: Int) -> Text {
 
 // Returns the size of all the files.
 fn write_encyclopedia() -> Int {
-  io.make_folders("lore")
-  io.save("lore/atlas", contents_of("atlas", 0, atlas_size), durable: false)
+  write_article("lore", "atlas", contents_of("atlas", 0, atlas_size))
   var total = atlas_size
   for article in 0..article_count {
     contents = prose_of(article)
-    io.save("lore/{article}", contents, durable: false)
+    write_article("lore", "{article}", contents)
     total += contents.size
   }
 
@@ -53,15 +49,14 @@ fn Caller.request(self) -> Text {
     "part {name} {held.revision} {held.received}\n"
   })
 
-  "want {topic}\n{lines.join("")}go\n"
+  "want {topic}\n{lines.join("")}"
 }
 
 // Keeps just `allowance` more bytes of articles, which may end partway through a piece, and hangs
 // up. Returns whether it reached the end.
-fn Caller.connect(edit self, port: net.Port, allowance: Int) -> Bool {
-  socket = net.connect("127.0.0.1", port)
+fn Caller.connect(edit self, server: Server, allowance: Int) -> Bool {
+  socket = server.send(@request())
   var connection = listener.wrap_outgoing(socket.id(), 60s), announced = List<Text>()
-  connection.send(@request())
 
   limit = @received + allowance
   while @received < limit {
@@ -114,21 +109,15 @@ fn Caller.shows(self, name: Str) -> Bool { @held.get(name)?.is_shown else false 
 fn number(word: Str) -> Int { word.to_int() else panic("{word} isn't a number") }
 
 fn main() {
-  program = Env.get("PROGRAM") else panic("PROGRAM isn't set")
-  port = settings.port("PORT") else panic("PORT isn't set")
   total_size = write_encyclopedia()
-  command = exec.any_program(program, ["--listen", "127.0.0.1:{port}", "--lore", "lore"])
-  :started(server) = exec.start(command, exec.Start { output: :pipe, error: :inherit })
-    else panic("the server didn't start")
-  if Exec.stream(server, :output)?.next() is none { panic("the server didn't start") }
 
   // Eight callers download at once, and each keeps losing its connection.
-  _ = tasks.map_index(8, i => {
-    var caller = Caller {}
-    while not caller.connect(port, (i + 1) * 2_000_000) {}
-    if not caller.shows(topic) { panic("the topic isn't ready") }
-    if caller.received != total_size { panic("{caller.received} bytes came, not {total_size}") }
+  with_server("lore", server => {
+    _ = tasks.map_index(8, i => {
+      var caller = Caller {}
+      while not caller.connect(server, (i + 1) * 2_000_000) {}
+      if not caller.shows(topic) { panic("the topic isn't ready") }
+      if caller.received != total_size { panic("{caller.received} bytes came, not {total_size}") }
+    })
   })
-
-  if exec.stop(server, :term, 10s) is not :exited(0) { panic("the server didn't stop cleanly") }
 }

@@ -1,12 +1,7 @@
 // Renames a folder of 60,000 articles under a caller who shows them all, and has that caller follow
 // README.md against the built server.
-import codec
-import exec
-import io
-import net
-import settings
-import sha256
 import server/listener
+import ./support/built { Server, revision_of, with_server, write_article }
 
 const article_count = 60_000
 
@@ -22,16 +17,13 @@ fn encyclopedia(folder: Str) -> Map<Text, Text> {
   articles
 }
 
-fn revision_of(contents: Str) -> Text { codec.hex(sha256.sha256(contents)[..8]) }
-
 // No article here has more than one piece, or more than one revision.
-type Caller { port: net.Port, shown: Map<Text, Text> }
+type Caller { server: Server, shown: Map<Text, Text> }
 
 // Sends a request, shows what becomes ready, and returns the reply's other lines.
 fn Caller.ask(edit self, lines: [Text]) -> List<Text> {
-  socket = net.connect("127.0.0.1", @port)
+  socket = @server.send("{lines.join("\n")}\n")
   var connection = listener.wrap_outgoing(socket.id(), 60s)
-  connection.send("{lines.join("\n")}\ngo\n")
 
   var staged = Map<Text, Text>(), others = List<Text>()
   loop {
@@ -90,26 +82,16 @@ fn Caller.recover(edit self) {
 }
 
 fn main() {
-  program = Env.get("PROGRAM") else panic("PROGRAM isn't set")
-  port = settings.port("PORT") else panic("PORT isn't set")
   renamed = encyclopedia("realms")
-  folder: Path = "lore"
-  io.make_folders("lore/realms")
-  for name, contents in renamed {
-    io.save(folder.inside(name) else panic("a bad name"), contents, durable: false)
-  }
+  for name, contents in renamed { write_article("lore", name, contents) }
 
-  command = exec.any_program(program, ["--listen", "127.0.0.1:{port}", "--lore", "lore"])
-  :started(server) = exec.start(command, exec.Start { output: :pipe, error: :inherit })
-    else panic("the server didn't start")
-  if Exec.stream(server, :output)?.next() is none { panic("the server didn't start") }
+  with_server("lore", server => {
+    var caller = Caller { server, shown: encyclopedia("lands") }
+    caller.check_routine_update("error too-many-gone")
+    if caller.shown.size != 1 + 2 * article_count { panic("both folders should be shown by now") }
 
-  var caller = Caller { port, shown: encyclopedia("lands") }
-  caller.check_routine_update("error too-many-gone")
-  if caller.shown.size != 1 + 2 * article_count { panic("both folders should be shown by now") }
-
-  caller.recover()
-  if caller.shown != renamed { panic("the copy isn't the server's encyclopedia") }
-  caller.check_routine_update("end")
-  if exec.stop(server, :term, 10s) is not :exited(0) { panic("the server didn't stop cleanly") }
+    caller.recover()
+    if caller.shown != renamed { panic("the copy isn't the server's encyclopedia") }
+    caller.check_routine_update("end")
+  })
 }
