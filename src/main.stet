@@ -9,6 +9,7 @@ import io
 import net
 import tasks
 import server/listener
+import ./allowance
 import ./catalog { Catalog, Faults, NoArticles }
 import ./logged
 import ./shelf
@@ -58,7 +59,7 @@ pub fn main() {
     has_listened = listener.serve(
       address.host,
       address.port,
-      talk.options(catalog),
+      allowance.options(catalog),
       port => Console.line("listening on {address.line_with_port(port)}"),
       connection => talk.handle_connection(edit connection, catalog, folder),
       talk.send_goodbye,

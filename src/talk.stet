@@ -13,23 +13,10 @@ import ./request {
   topics_in,
 }
 import ./shelf
-import ./topics { count_folders }
 
 // Messages are sent in batches, and other callers get their turn after each.
 const full_batch_size = 64 << 10
 const max_batch_steps = 1000
-
-pub fn options(catalog: Catalog) -> listener.Options {
-  // At worst, a caller wants and drops every folder and article, holds every article, and they're
-  // all in one chain or circle. It also lists as many missing names as a refresh can retire.
-  folder_count = count_folders(catalog.by_name, catalog.articles)
-  memory = (10 << 20) + 290 * catalog.articles.size + 180 * folder_count
-  listener.Options {
-    shutdown_timeout: 4s,
-    memory_per_connection: memory,
-    limits: tasks.Limits { cpu: :per_slice(10s), memory: 4 * memory },
-  }
-}
 
 pub fn handle_connection(edit connection: Connection, catalog: Catalog, folder: Path) {
   // **The request.** A download starts from just what the caller's lines say, up to its `go`.

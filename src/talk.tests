@@ -2,6 +2,7 @@
 import system { FsError }
 import unix { FileInfo }
 import server/scenarios { close, send_sigterm, wait, write_bytes_until }
+import ./allowance
 
 with scenarios
 
@@ -10,7 +11,7 @@ fn serve_one_at_a_time() -> u8 {
   has_listened = listener.serve(
     "127.0.0.1",
     scenarios.port,
-    listener.Options { ..options(catalog), max_connections: 1 },
+    listener.Options { ..allowance.options(catalog), max_connections: 1 },
     _ => {},
     connection => handle_connection(edit connection, catalog, "lore"),
     send_goodbye,
