@@ -3,6 +3,8 @@ import codec
 import crc
 import ./article { Article, Revision, is_name, max_name_size }
 
+// ## What a caller sends
+
 pub const max_line_size = max_name_size + 100
 
 pub type Command =
@@ -12,9 +14,6 @@ pub type Command =
   | drop(name: Str)
   | refresh
   | go
-
-// The caller is sent `error` and this reason, and the connection is closed.
-pub data Refusal { reason: Text }
 
 pub fn parse_command(line: [u8]) -> Command? {
   claim if result is some(command) { spells(line.word_list(), command) }
@@ -64,6 +63,10 @@ fn parse_revision(word: Str) -> Revision? {
   if word.size == 16 { (try codec.from_hex(word)).be64(0) } else { none }
 }
 
+// ## What the server sends
+
+pub fn unknown_line(name: Str) -> Text { "unknown {name}\n" }
+
 pub fn article_line(article: Article) -> Text {
   "article {article.name} {article.revision.hex(16)} {article.size}\n"
 }
@@ -71,4 +74,42 @@ pub fn article_line(article: Article) -> Text {
 pub fn piece(article: Article, offset: Size, bytes: [u8]) -> List<u8> {
   checksum = crc.crc32(0, bytes)
   concat(["piece {article.name} {offset} {bytes.size} {checksum.hex(8)}\n", bytes, "\n"])
+}
+
+pub fn ready_line(count: Size) -> Text { "ready {count}\n" }
+
+pub fn finished_line(name: Str) -> Text { "finished {name}\n" }
+
+pub fn gone_line(name: Str) -> Text { "gone {name}\n" }
+
+pub fn dropped_line(name: Str) -> Text { "dropped {name}\n" }
+
+pub fn retire_line(count: Size) -> Text { "retire {count}\n" }
+
+pub fn end_line() -> Text { "end\n" }
+
+// Why a reply stops short of `end`. The caller is told, and the connection is closed.
+pub type Refusal =
+  | busy
+  | stopping
+  | timeout
+  | unreadable(name: Text)
+  | bad_line
+  | oversized(name: Text)
+  | too_many_unknown
+  | too_many_gone
+  | no_refresh
+
+pub fn error_line(refusal: Refusal) -> Text {
+  match refusal {
+    :busy => "error busy\n"
+    :stopping => "error stopping\n"
+    :timeout => "error timeout\n"
+    :unreadable(name) => "error unreadable {name}\n"
+    :bad_line => "error bad-line\n"
+    :oversized(name) => "error oversized {name}\n"
+    :too_many_unknown => "error too-many-unknown\n"
+    :too_many_gone => "error too-many-gone\n"
+    :no_refresh => "error no-refresh\n"
+  }
 }

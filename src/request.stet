@@ -316,7 +316,7 @@ pub fn Request.add(edit self, line: List<u8>) -> Bool fails Refusal {
   }
 
   // A caller may hold articles that have since been removed.
-  command = parse_command(line) else fail Refusal { reason: "bad-line" }
+  command = parse_command(line) else fail Refusal.bad_line
   match command {
     :want(name) => {
       // A topic that has been removed mustn't keep a caller from finishing the others.
@@ -325,7 +325,7 @@ pub fn Request.add(edit self, line: List<u8>) -> Bool fails Refusal {
       } else if @unknown.size < max_unknown_topics or @unknown.has(name) {
         @unknown.add(name)
       } else {
-        fail Refusal { reason: "too-many-unknown" }
+        fail Refusal.too_many_unknown
       }
     }
     :have(name, revision) => if @catalog.find(name) is some(id) {
@@ -335,7 +335,7 @@ pub fn Request.add(edit self, line: List<u8>) -> Bool fails Refusal {
       @missing.add(name)
     }
     :part(name, revision, size) => if @catalog.find(name) is some(id) {
-      @held.note_part(id, revision, size) catch _ { fail Refusal { reason: "oversized {name}" } }
+      @held.note_part(id, revision, size) catch _ { fail Refusal.oversized(name) }
       @begun.add(id)
     } else {
       @missing.add(name)
@@ -345,7 +345,7 @@ pub fn Request.add(edit self, line: List<u8>) -> Bool fails Refusal {
       if @catalog.find_topic(name) is some(topic) { @drops.add(topic) }
     }
     :refresh => @is_refresh = true
-    :go => if @has_drop and not @is_refresh { fail Refusal { reason: "no-refresh" } }
+    :go => if @has_drop and not @is_refresh { fail Refusal.no_refresh }
   }
 
   @lines = proof_only(@lines + [line])

@@ -45,11 +45,11 @@ pub fn handle_connection(edit connection: Connection, catalog: Catalog, folder: 
   var batch = List<u8>()
   {
     request = read_request(edit connection, catalog)
-    for name in request.unknown { batch.extend("unknown {name}\n") }
+    for name in request.unknown { batch.extend(protocol.unknown_line(name)) }
 
     send_download(edit connection, edit batch, request.into_download(), catalog, folder)
   } catch Refusal(refusal) {
-    batch.extend("error {refusal.reason}\n")
+    batch.extend(protocol.error_line(refusal))
   }
 
   connection.send(batch)
@@ -80,7 +80,7 @@ fn send_download(
     batch.clear()
 
     // A download may take hours and can be resumed, so a shutdown doesn't wait for it.
-    if not tasks.yield_now() or listener.is_draining() { fail Refusal { reason: "stopping" } }
+    if not tasks.yield_now() or listener.is_draining() { fail Refusal.stopping }
   }
 }
 
@@ -192,7 +192,8 @@ fn encode(step: Step, catalog: Catalog, folder: Path) -> List<u8> {
     }
   }
 
-  // Only the download's end is written as `end`, and likewise for the other markers.
+  // Only the download's end is written as `end`, and likewise for the other markers. This spells
+  // them out for itself, so that it checks protocol.stet too.
   claim if succeeds {
     match step {
       :announce(id) => result == protocol.article_line(catalog.articles[id]).bytes
@@ -218,13 +219,13 @@ fn encode(step: Step, catalog: Catalog, folder: Path) -> List<u8> {
 
       protocol.piece(article, from, bytes)
     }
-    :ready(articles) => "ready {articles.size}\n".into_bytes()
-    :finished(topic) => "finished {catalog.name_of(topic)}\n".into_bytes()
-    :gone(name) => "gone {name}\n".into_bytes()
-    :dropped(id) => "dropped {catalog.articles[id].name}\n".into_bytes()
-    :retire(count) => "retire {count}\n".into_bytes()
-    :too_many_gone => copy "error too-many-gone\n".bytes
-    :end => copy "end\n".bytes
+    :ready(articles) => protocol.ready_line(articles.size).into_bytes()
+    :finished(topic) => protocol.finished_line(catalog.name_of(topic)).into_bytes()
+    :gone(name) => protocol.gone_line(name).into_bytes()
+    :dropped(id) => protocol.dropped_line(catalog.articles[id].name).into_bytes()
+    :retire(count) => protocol.retire_line(count).into_bytes()
+    :too_many_gone => protocol.error_line(:too_many_gone).into_bytes()
+    :end => protocol.end_line().into_bytes()
     :pass => []
   }
 }
@@ -232,7 +233,7 @@ fn encode(step: Step, catalog: Catalog, folder: Path) -> List<u8> {
 // Logs the cause, and returns what the caller is told.
 fn report_failed_read(article: Article, cause: io.Error) -> Refusal {
   Log.line("can't send an article: {logged.file_failure(cause)}")
-  Refusal { reason: if shelf.is_shortage(cause) { "busy" } else { "unreadable {article.name}" } }
+  if shelf.is_shortage(cause) { :busy } else { :unreadable(article.name) }
 }
 
 // The listener calls this whenever a connection ends, unless handle_connection returned normally.
@@ -240,11 +241,13 @@ pub fn send_goodbye(socket: net.Conn, reason: listener.EndReason) {
   // A caller that's turned away or cut off is never told that it has anything.
   claim before Net.write(_, bytes) { bytes.starts_with("error ") }
 
-  match reason {
-    :full => _ = Net.write(socket, "error busy\n")
-    :too_long => _ = Net.write(socket, "error bad-line\n")
-    :draining => _ = Net.write(socket, "error stopping\n")
-    :idle => _ = Net.write(socket, "error timeout\n")
-    :stopped(_) | :closed | :aborted => {}
+  refusal: Refusal = match reason {
+    :full => :busy
+    :too_long => :bad_line
+    :draining => :stopping
+    :idle => :timeout
+    :stopped(_) | :closed | :aborted => return
   }
+
+  _ = Net.write(socket, protocol.error_line(refusal))
 }
