@@ -3,7 +3,7 @@ import io
 import ./article { Article }
 import ./catalog { Catalog }
 import ./download { Download, Step }
-import ./logged
+import ./reports
 import ./protocol { Refusal }
 import ./shelf
 
@@ -139,6 +139,6 @@ pub fn encode(step: Step, catalog: Catalog, folder: Path) -> List<u8> {
 
 // Logs the cause, and returns what the caller is told.
 fn report_failed_read(article: Article, cause: io.Error) -> Refusal {
-  Log.line("can't send an article: {logged.file_failure(cause)}")
+  reports.log_failed_read(cause)
   if shelf.is_shortage(cause) { :busy } else { :unreadable(article.name) }
 }

@@ -4,14 +4,13 @@
 // visible article without its background. README.md describes the protocol.
 import cli
 import cores
-import error
 import io
 import net
 import tasks
 import server/listener
 import ./allowance
 import ./catalog { Catalog, Faults, NoArticles }
-import ./logged
+import ./reports
 import ./shelf
 import ./talk
 
@@ -20,34 +19,17 @@ data Options is cli.Cli {
   lore: cli.File,       // the folder that holds the encyclopedia
 }
 
-const near_miss_advice = """
-  To list background, write "requires: NAME NAME" on a line of its own, with nothing but an indent
-  before it, and all of its names on that line. If the line is prose, reword it.
-  """
-
 fn load_catalog(folder: Path) -> Catalog {
-  articles = shelf.scan(folder) catch io.Error(e) { fail error.other(logged.file_failure(e)) }
+  articles = shelf.scan(folder) catch io.Error(e) { fail reports.failed_scan(e) }
   Catalog.new(articles) catch e {
     match e {
-      NoArticles(_) => fail error.other("{logged.in_full(folder.display())} has no articles")
-      Faults(found) => fail report_faults(found)
+      NoArticles(_) => fail reports.no_articles(folder)
+      Faults(faults) => {
+        reports.log_faults(faults)
+        fail reports.faulty_encyclopedia(faults)
+      }
     }
   }
-}
-
-// Prints each fault, and returns the error that ends the program.
-fn report_faults(found: Faults) -> error.Error {
-  for (name, missing) in found.loose_ends { Log.line(logged.loose_end(name, missing)) }
-
-  if found.near_misses.is_empty() { return error.other("the encyclopedia has loose ends") }
-
-  // Log.line would cut the longest names short.
-  for (name, line_number) in found.near_misses {
-    io.print_error("\"{name}\" line {line_number} is nearly a requires: line")
-  }
-
-  io.print_error(near_miss_advice)
-  error.other("the encyclopedia has near misses")
 }
 
 // The exit code is 2 for a bad option, and 1 for any other failure. The tests in scenes/ call this.

@@ -1,10 +1,9 @@
 // Reads the encyclopedia's folder. The articles' bytes stay on disk until a caller needs them.
-import error
 import io
 import tasks
 import unix { FileInfo }
 import ./article { Article, Scanner, block_fingerprint, block_size, fingerprint, is_name }
-import ./logged { in_full }
+import ./reports
 
 // A download waits about five seconds for the process to be able to open a file.
 const open_retry_delay = 5ms
@@ -15,10 +14,8 @@ pub fn scan(folder: Path) -> List<Article> {
   var articles = List<Article>()
   for entry in io.walk(folder, enter: below => not is_hidden(below)) {
     if is_hidden(entry.name) or entry.stat.kind is :folder { continue }
-    if entry.stat.kind is not :file { fail error.other("{in_full(entry.name)} isn't a plain file") }
-    if not is_name(entry.name) {
-      fail error.other("{in_full(entry.name)} can't be an article's name")
-    }
+    if entry.stat.kind is not :file { fail reports.special_file(entry.name) }
+    if not is_name(entry.name) { fail reports.bad_name(entry.name) }
 
     articles.push(scan_file(entry.path, entry.name))
   }
