@@ -136,6 +136,16 @@ pub proof fn circle_is_ready_together(download: Download, chain: [ArticleId]) {
   groups.circle_is_one_group(download.route.groups, chain)
 }
 
+// **No loose end is left.** Nothing that's dropped is ready, or required by an article that is.
+pub proof fn dropped_is_not_needed(download: Download) {
+  claim every article, required in download.route.groups.requires {
+    if download.is_ready(article) {
+      not download.dropped.has(article)
+        and every other in required { not download.dropped.has(other) }
+    }
+  }
+}
+
 pub fn Download.new(
   groups: Groups,
   by_name: [ArticleId],

@@ -6,9 +6,9 @@ import ./batches { encode, fill_batch, is_checked }
 import ./catalog { Catalog }
 import ./download { Download }
 import ./protocol { Refusal, command_of }
-import ./request {
-  Request, are_holdings_in, asks_for_refresh, asks_to_drop, dropped_in, is_gone_in, refreshed_in,
-  topics_in,
+import ./request { Request }
+import ./request_spec {
+  are_holdings_in, asks_for_refresh, asks_to_drop, dropped_in, is_gone_in, refreshed_in, topics_in,
 }
 import ./shelf
 
