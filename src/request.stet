@@ -7,8 +7,9 @@ import ./holdings { Holdings }
 import ./missing { Gone, Missing }
 import ./protocol { Refusal, command_of, max_line_size, parse_command }
 import ./request_spec {
-  are_holdings_in, asks_for_refresh, asks_to_drop, dropped_in, dropped_is_spare, is_let_go,
-  is_dropped, is_in_a_drop, is_listed, is_begun, is_kept, missing_in, refreshed_in, topics_in,
+  are_holdings_in, asks_for_refresh, asks_to_drop, dropped_in, dropped_is_spare, is_covered,
+  is_dropped, is_in_a_drop, is_in_a_have, is_in_a_part, is_kept, missing_in, refreshed_in,
+  topics_in,
 }
 import ./topics { Topic, mark_articles }
 
@@ -21,9 +22,9 @@ pub type Request {
   pub readonly topics: Set<Topic> = Set(),  // most wanted first
   pub readonly unknown: Set<Text> = Set(),  // topics that stand for no article
   pub readonly held: Holdings,
-  pub readonly listed: Set<ArticleId> = Set(),  // those in a `have` line, at any revision
-  pub readonly begun: Set<ArticleId> = Set(),   // those in a `part` line, at any revision
-  pub readonly drops: Set<Topic> = Set(),       // just those that stand for some article
+  pub readonly haves: Set<ArticleId> = Set(),  // those in a `have` line, at any revision
+  pub readonly parts: Set<ArticleId> = Set(),  // those in a `part` line, at any revision
+  pub readonly drops: Set<Topic> = Set(),      // just those that stand for some article
   pub readonly missing: Missing = Missing.new(),
   pub readonly is_refresh: Bool = false,
   pub readonly has_drop: Bool = false,
@@ -33,8 +34,8 @@ pub type Request {
   claim every topic in @topics { topic.is_within(@catalog.by_name, @catalog.articles.size) }
   claim are_holdings_in(@held, @lines, @catalog)
   claim @is_refresh == asks_for_refresh(@lines) and @has_drop == asks_to_drop(@lines)
-  claim every id: ArticleId { @listed.has(id) == is_listed(id, @lines, @catalog) }
-  claim every id: ArticleId { @begun.has(id) == is_begun(id, @lines, @catalog) }
+  claim every id: ArticleId { @haves.has(id) == is_in_a_have(id, @lines, @catalog) }
+  claim every id: ArticleId { @parts.has(id) == is_in_a_part(id, @lines, @catalog) }
   claim every topic: Topic { @drops.has(topic) == is_in_a_drop(topic, @lines, @catalog) }
   claim @missing.stands_for(missing_in(@lines, @catalog))
   claim every name: Text {
@@ -70,7 +71,6 @@ pub fn Request.add(edit self, line: List<u8>) -> Bool fails Refusal {
     some(:have(_, _) | :drop(_) | :refresh) => false
   }
 
-  // A caller may hold articles that have since been removed.
   command = parse_command(line) else fail Refusal.bad_line
   match command {
     :want(name) => {
@@ -85,13 +85,14 @@ pub fn Request.add(edit self, line: List<u8>) -> Bool fails Refusal {
     }
     :have(name, revision) => if @catalog.find(name) is some(id) {
       @held.note_shown(id, revision)
-      @listed.add(id)
+      @haves.add(id)
     } else {
+      // A caller may hold articles that have since been removed.
       @missing.add(name)
     }
     :part(name, revision, size) => if @catalog.find(name) is some(id) {
       @held.note_part(id, revision, size) catch _ { fail Refusal.oversized(name) }
-      @begun.add(id)
+      @parts.add(id)
     } else {
       @missing.add(name)
     }
@@ -131,7 +132,7 @@ fn Request.dropped(self) -> List<ArticleId> {
   claim result == dropped_in(@lines, @catalog)
 
   prove every id in @catalog.by_name {
-    is_let_go(id, @lines, @catalog)
+    is_covered(id, @lines, @catalog)
       == any topic in @drops { topic.articles(@catalog.by_name).has(id) }
   }
 
@@ -139,29 +140,25 @@ fn Request.dropped(self) -> List<ArticleId> {
 
   by_name = @catalog.by_name
   groups = @catalog.groups
-  is_covered = mark_articles(@drops, by_name, @catalog.articles.size)
-  is_wanted = mark_articles(@topics, by_name, @catalog.articles.size)
-  kept = by_name.filter(id => is_wanted[id] or (@listed.has(id) and not is_covered[id]))
-  prove every id in by_name { is_covered[id] == is_let_go(id, @lines, @catalog) }
+  covered = mark_articles(@drops, by_name, @catalog.articles.size)
+  wanted = mark_articles(@topics, by_name, @catalog.articles.size)
+  kept = by_name.filter(id => wanted[id] or (@haves.has(id) and not covered[id]))
+  prove every id in by_name { covered[id] == is_covered(id, @lines, @catalog) }
   prove every id in by_name { kept.has(id) == is_kept(id, @lines, @catalog) }
-  is_needed = groups.mark_background(kept)
+  needed = groups.mark_background(kept)
   prove every id in by_name {
-    is_needed[groups.group_of[id]] == any other in by_name {
+    needed[groups.group_of[id]] == any other in by_name {
       is_kept(other, @lines, @catalog) and groups.rests_on(other, id)
     }
   }
 
   prove every id in by_name {
     is_dropped(id, @lines, @catalog)
-      == (is_covered[id]
-        and not is_needed[groups.group_of[id]]
-        and (@listed.has(id) or @begun.has(id)))
+      == (covered[id] and not needed[groups.group_of[id]] and (@haves.has(id) or @parts.has(id)))
   }
 
   by_name.filter(
-    id => is_covered[id]
-      and not is_needed[groups.group_of[id]]
-      and (@listed.has(id) or @begun.has(id))
+    id => covered[id] and not needed[groups.group_of[id]] and (@haves.has(id) or @parts.has(id))
   )
 }
 
@@ -173,5 +170,5 @@ fn Request.refreshed(self, dropped: [ArticleId]) -> List<ArticleId> {
   if not @is_refresh { return [] }
 
   skipped = Set.of(dropped)
-  @catalog.by_name.filter(id => @listed.has(id) and not skipped.has(id))
+  @catalog.by_name.filter(id => @haves.has(id) and not skipped.has(id))
 }

@@ -39,8 +39,8 @@ pub spec fn is_in_a_drop(topic: Topic, lines: [List<u8>], catalog: Catalog) -> B
   }
 }
 
-// Whether a `drop` line names an article, or a folder that it's in.
-pub spec fn is_let_go(id: Int, lines: [List<u8>], catalog: Catalog) -> Bool {
+// Whether some `drop` line covers an article, by naming it or a folder that it's in.
+pub spec fn is_covered(id: Int, lines: [List<u8>], catalog: Catalog) -> Bool {
   any line in lines {
     command_of(line) is some(:drop(name))
       and catalog.find_topic(name) is some(topic)
@@ -51,18 +51,24 @@ pub spec fn is_let_go(id: Int, lines: [List<u8>], catalog: Catalog) -> Bool {
 // ## What it holds
 
 // Whether the caller says that it shows an article, at any revision.
-pub spec fn is_listed(id: Int, lines: [List<u8>], catalog: Catalog) -> Bool {
+pub spec fn is_in_a_have(id: Int, lines: [List<u8>], catalog: Catalog) -> Bool {
   any line in lines {
     command_of(line) is some(:have(name, _)) and catalog.find(name) is some(found) and found == id
   }
 }
 
-pub spec fn is_begun(id: Int, lines: [List<u8>], catalog: Catalog) -> Bool {
+// Whether it says that it has some or all of an article out of sight, at any revision.
+pub spec fn is_in_a_part(id: Int, lines: [List<u8>], catalog: Catalog) -> Bool {
   any line in lines {
     command_of(line) is some(:part(name, _, _))
       and catalog.find(name) is some(found)
       and found == id
   }
+}
+
+// As in README.md, either kind of line lists an article.
+pub spec fn is_listed(id: Int, lines: [List<u8>], catalog: Catalog) -> Bool {
+  is_in_a_have(id, lines, catalog) or is_in_a_part(id, lines, catalog)
 }
 
 // Whether the holdings are all that the lines say of the current revisions, and nothing more.
@@ -103,12 +109,12 @@ pub spec fn says_held(line: List<u8>, catalog: Catalog, id: Int) -> Int {
 pub spec fn is_kept(id: Int, lines: [List<u8>], catalog: Catalog) -> Bool {
   (any topic in topics_in(lines, catalog) {
     any other in topic.articles(catalog.by_name) { other == id }
-  }) or (is_listed(id, lines, catalog) and not is_let_go(id, lines, catalog))
+  }) or (is_in_a_have(id, lines, catalog) and not is_covered(id, lines, catalog))
 }
 
 pub spec fn is_dropped(id: Int, lines: [List<u8>], catalog: Catalog) -> Bool {
-  (is_listed(id, lines, catalog) or is_begun(id, lines, catalog))
-    and is_let_go(id, lines, catalog)
+  is_listed(id, lines, catalog)
+    and is_covered(id, lines, catalog)
     and not any other in catalog.by_name {
       is_kept(other, lines, catalog) and catalog.groups.rests_on(other, id)
     }
@@ -123,7 +129,7 @@ pub spec fn dropped_in(lines: [List<u8>], catalog: Catalog) -> [ArticleId] {
 pub spec fn refreshed_in(lines: [List<u8>], catalog: Catalog) -> [ArticleId] {
   if asks_for_refresh(lines) {
     catalog.by_name.filter(
-      id => is_listed(id, lines, catalog) and not is_dropped(id, lines, catalog)
+      id => is_in_a_have(id, lines, catalog) and not is_dropped(id, lines, catalog)
     )
   } else {
     []
@@ -187,7 +193,8 @@ pub proof fn dropped_was_asked_for(id: ArticleId, lines: [List<u8>], catalog: Ca
   }
 }
 
-// Whether the name in a `want` or a `drop` line stands for the article with this name.
+// Whether the name in one `want` or `drop` line covers an article. It goes by the names alone, so
+// that the proof above checks `is_covered`, which goes by the catalog's topics.
 pub spec fn covers(name: Str, article_name: Str) -> Bool {
   if name.ends_with("/") { is_in_folder(article_name, name) } else { article_name == name }
 }
@@ -197,7 +204,7 @@ pub proof fn nothing_is_dropped_unasked(lines: [List<u8>], catalog: Catalog) {
   require not asks_to_drop(lines)
   claim dropped_in(lines, catalog).size == 0
   claim if asks_for_refresh(lines) {
-    refreshed_in(lines, catalog) == catalog.by_name.filter(id => is_listed(id, lines, catalog))
+    refreshed_in(lines, catalog) == catalog.by_name.filter(id => is_in_a_have(id, lines, catalog))
   }
 }
 
