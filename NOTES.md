@@ -18,20 +18,17 @@
 Rules 9 and 10 take my word that a refresh lists all that I show.
 
 ## Other rules that a user would notice
-- Files and folders whose names begin with a dot aren't served. The server refuses to start if it finds a symbolic link or another special file.
-- A name has at most 1,024 bytes, and no spaces or control characters. The server refuses to start if a file has any other name. Names are compared byte for byte, so case and accents matter.
 - When the server logs something about a file or a loose end, any name of up to 1,024 bytes is given in full.
 - `requires:` may be in either case, and indented by any of Unicode's spaces or invisible marks. Any of those spaces can separate its names. An article may be in UTF-8, or in UTF-16 with a byte-order mark, and has the same requirements in both. Its lines may end in LF, CR LF or CR alone. It may require itself.
 - In a near miss, letters and digits are those of any script. An invisible mark is neither, and nor is a byte that isn't text. Its report counts lines from 1.
 - Binary maps are searched for requirements and near misses too. So a file that begins with UTF-16's mark is read both as UTF-16 and as UTF-8, and what either reading finds counts.
-- A request may name at most 1,000 topics that don't exist. A folder with no articles is one of those.
 - Only `want` and `drop` can name a folder. In a `have` or a `part`, a name that ends in `/` is one that no article has.
 - A request's lines may come in any order before `go`. If several are about one article, the one that holds the most of the current revision counts.
 - The background of an article that the caller already shows is still brought up to date, even without `refresh`.
 - A `drop` goes by what articles require at the server's revision. An article that's only held as a `part`, and that nothing needs, doesn't keep its background from being dropped. One that stays in spite of a `drop` is refreshed in its usual place.
 - An article that the caller holds in full, but only as a `part`, is announced again with no pieces, so that it gets its marker.
 - A file's size is checked right after its `article` line, even if it needs no piece, and again for each piece. It isn't checked after that, while the rest of its circle is sent.
-- A caller that's silent for a minute before `go`, or reads nothing for a minute, is disconnected.
+- A caller that reads nothing of its reply for a minute is disconnected.
 - Each caller is allowed memory for the whole encyclopedia, all of its folders and the most names that a refresh can retire, so fewer fit at once as it grows. The rest get `error busy`, and so does a caller that has sent nothing when another needs its place.
 - If a rush of callers takes all the files that the server may open, a download waits for one. It only ends in `error busy` if none comes free in about five seconds.
 - SIGTERM ends each long download between two messages, with `error stopping`.
