@@ -41,7 +41,7 @@ pub spec fn lists_needs(
   group_of: [GroupId],
 ) -> Bool {
   (every article, required in requires {
-    every other in required { lists_need(needs, group_of, article, other) }
+    every other in required { is_need_recorded(needs, group_of, article, other) }
   })
     and every group, needed_groups in needs {
       every needed in needed_groups {
@@ -51,7 +51,7 @@ pub spec fn lists_needs(
 }
 
 // Whether `other` is in the article's own group, or in one that this group needs.
-pub spec fn lists_need(
+pub spec fn is_need_recorded(
   needs: [List<GroupId>],
   group_of: [GroupId],
   article: Int,
